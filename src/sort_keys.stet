@@ -1,0 +1,76 @@
+// Fractional position keys. Keys sort as text, and there's room for another between any two.
+
+// The lowest character in a key. Digits and then letters sort after it.
+pub const dot: u8 = '.'
+
+// Nothing would fit between "a" and "a.", so a key never ends in a dot.
+pub type SortKey = List<u8>
+  where it.size > 0 and it[it.size - 1] != dot and every c in it { dot <= c <= 'z' }
+
+// Sorts after every key.
+const after_all: [u8] = ['z' + 1]
+
+// Returns a key that sorts after `low` and before `high`, where none stands for no limit.
+//
+// The key ends in a letter and then the device's number. So two devices that drop cards in the
+// same gap get different keys, and another card can go between those later.
+pub fn between(low: SortKey?, high: SortKey?, device: Size) -> SortKey {
+  require if low is some(above) and high is some(below) { above < below }
+  claim if low is some(above) { above < result }
+  claim if high is some(below) { result < below }
+
+  start = if low is some(above) { above[..] } else { [] }
+  end = if high is some(below) { below[..] } else { after_all }
+  stem = stem_between(start, end)
+  tag = "{device}"
+  proof stays_apart(stem, end, tag.bytes, [])
+  concat([stem, tag])
+}
+
+// Returns characters that sort between the limits, whatever is added after them.
+fn stem_between(low: [u8], high: [u8]) -> List<u8> {
+  proved require low.less(high) and high[high.size - 1] != dot
+  proved require (every c in low { dot <= c <= 'z' }), every c in high { dot <= c <= 'z' + 1 }
+  claim low.less(result) and is_apart(result, high)
+
+  var stem = List<u8>(), follows_high = true
+  loop {
+    invariant every i in 0..stem.size { stem[i] == (low.get(i) else dot) }
+    invariant if follows_high { stem.size < high.size and stem.is_prefix_of(high) }
+    invariant if not follows_high { is_apart(stem, high) }
+
+    floor = low.get(stem.size) else dot
+    ceiling = if follows_high { high[stem.size] } else { 'z' + 1 }
+    first_letter = max(floor + 1, 'a')
+    has_room = first_letter < ceiling
+
+    // Where no letter fits, follow `low` and look for room one place further on.
+    next = if has_room { first_letter + (ceiling - first_letter) / 2 } else { floor }
+    proof if follows_high { less_past(low, high, min(stem.size, low.size)) }
+    proof if follows_high { less_past(stem + [next], high, stem.size) }
+    proof if not follows_high { stays_apart(stem, high, [next], []) }
+    proof less_past(low, stem + [next], min(stem.size, low.size))
+    stem.push(next)
+    if has_room { return stem }
+    if floor < ceiling { follows_high = false }
+  }
+}
+
+// `a` sorts before `b` because of a character that differs, and not just because it's shorter.
+pub spec fn is_apart(a: [u8], b: [u8]) -> Bool { a.less(b) and not a.is_prefix_of(b) }
+
+pub proof fn stays_apart(a: [u8], b: [u8], after_a: [u8], after_b: [u8]) {
+  require is_apart(a, b)
+  claim is_apart(a + after_a, b + after_b)
+
+  shared = min(a.size, b.size)
+  if a[..shared] == b[..shared] {
+    less_past(a, b, shared)
+  } else {
+    less_before(a, b, shared)
+    less_before(a + after_a, b + after_b, shared)
+  }
+}
+
+// Returns the key as people read it.
+pub fn key_text(key: [u8]) -> Text { key.utf8_lossy() }
