@@ -1,0 +1,94 @@
+part of translation
+
+// How many of these ascending keys aren't after `key`.
+spec fn rank_of(keys: [SortKey], key: [u8]) -> Int {
+  claim 0 <= result <= keys.size
+  claim result == 0 or not key.less(keys[result - 1])
+  claim every i in result..keys.size { key.less(keys[i]) }
+
+  last = keys.last() else return 0
+  if key.less(last) { rank_of(keys[..keys.size - 1], key) } else { keys.size }
+}
+
+spec fn common_start(a: [u8], b: [u8]) -> Int {
+  claim 0 <= result <= min(a.size, b.size) and a[..result] == b[..result]
+  claim result == min(a.size, b.size) or a[result] != b[result]
+
+  if a.size == 0 or b.size == 0 or a[0] != b[0] { 0 } else { 1 + common_start(a[1..], b[1..]) }
+}
+
+spec fn spelled(number: Int, width: Int) -> [u8] {
+  claim result.size == max(width, 0) and every c in result { 'a' <= c <= 'z' }
+
+  if width <= 0 { return [] }
+  spelled(number / 26, width - 1) + [u8('a' + number.floor_mod(26))]
+}
+
+proof fn spelling_keeps_order(a: Int, b: Int, width: Int) {
+  require 0 <= width, 0 <= a < b < 26.power(width)
+  claim is_apart(spelled(a, width), spelled(b, width))
+  decreases b
+
+  if a / 26 < b / 26 {
+    spelling_keeps_order(a / 26, b / 26, width - 1)
+    stays_apart(
+      spelled(a / 26, width - 1),
+      spelled(b / 26, width - 1),
+      [u8('a' + a % 26)],
+      [u8('a' + b % 26)],
+    )
+  } else {
+    less_past(spelled(a, width), spelled(b, width), width - 1)
+  }
+}
+
+// A key between two others starts with whatever they both start with.
+proof fn shares_start(low: [u8], key: [u8], high: [u8], size: Int) {
+  require low.less(key), key.less(high)
+  require 0 <= size <= min(low.size, high.size), low[..size] == high[..size]
+  claim size < key.size and key[..size] == low[..size]
+
+  part_size = min(size, key.size)
+  if key[..part_size] == low[..part_size] {
+    less_past(low, key, part_size)
+  } else {
+    less_before(low, key, part_size)
+    less_before(key, high, part_size)
+  }
+}
+
+proof fn keeps_less(translation: Translation, a: SortKey, b: SortKey) {
+  require a < b
+  claim translated(translation, a).less(translated(translation, b))
+
+  keys = translation.old_keys
+  fresh = translation.fresh_keys
+  rank = rank_of(keys, a)
+  later_rank = rank_of(keys, b)
+  new_a = translated(translation, a)
+  new_b = translated(translation, b)
+  prove rank <= later_rank
+  if later_rank == 0 {
+    less_past(new_a, new_b, 1)
+  } else if rank == 0 {
+    less_past(new_a, new_b, 0)
+  } else if rank < later_rank {
+    stays_apart(
+      fresh[rank - 1],
+      fresh[later_rank - 1],
+      new_a[fresh[rank - 1].size..],
+      new_b[fresh[later_rank - 1].size..],
+    )
+  } else if a == keys[rank - 1] {
+    less_past(new_a, new_b, new_a.size)
+  } else {
+    if rank < keys.size {
+      shared = common_start(keys[rank - 1], keys[rank])
+      shares_start(keys[rank - 1], a, keys[rank], shared)
+      shares_start(keys[rank - 1], b, keys[rank], shared)
+      less_past(a, b, shared)
+    }
+
+    less_past(new_a, new_b, fresh[rank - 1].size + 1)
+  }
+}

@@ -1,0 +1,116 @@
+// Fresh, short keys for a board, and the way to them from any old key.
+//
+// A translation also covers keys that its maker never saw, since an offline device may have made
+// some. It keeps all keys in order, so it doesn't matter whether a move arrives before it or after.
+import ./sort_keys { SortKey, dot, is_apart, stays_apart }
+
+part proofs/translation
+
+pub type Translation { pub readonly old_keys: List<SortKey>, fresh_keys: List<SortKey> }
+  claim @fresh_keys.size == @old_keys.size
+  claim every j in 0..@old_keys.size {
+    every i in 0..j {
+      @old_keys[i] < @old_keys[j] and is_apart(@fresh_keys[i], @fresh_keys[j])
+    }
+  }
+  claim every key in @fresh_keys { key[0] > dot and key.size == width_for(@old_keys.size) }
+
+// Gives these keys fresh ones, which have only letters and are evenly spread.
+pub fn Translation.new(take keys: List<SortKey>) -> Translation {
+  claim every key in old keys { result.old_keys.has(key) }
+
+  keys.sort()
+  keys.dedup()
+  fresh_keys = spread_keys(keys.size)
+  Translation { old_keys: keys, fresh_keys }
+}
+
+fn spread_keys(count: Size) -> List<SortKey> {
+  claim result.size == count
+  claim every key in result { key[0] > dot and key.size == width_for(count) }
+  claim every j in 0..count {
+    every i in 0..j { is_apart(result[i], result[j]) }
+  }
+
+  width = fresh_key_size(count)
+  step = 26.pow(width) / (count + 1)
+  keys: List<SortKey> = List.filled_by(count, i => letters((i + 1) * step, width))
+  prove step >= 1 and (count + 1) * step <= 26.power(width)
+  prove every j in 0..count {
+    every i in 0..j { is_apart(keys[i], keys[j]) }
+  } by {
+    scaling_keeps_order(i + 1, j + 1, step)
+    scaling_keeps_order(j + 1, count + 1, step)
+    spelling_keeps_order((i + 1) * step, (j + 1) * step, width)
+  }
+
+  keys
+}
+
+// Returns the fewest letters that give so many cards a key each, not counting the key "aa…a".
+pub fn fresh_key_size(count: Size) -> Size {
+  claim result == width_for(count)
+  claim result >= 1 and 26.power(result) > count
+
+  if count < 26 { 1 } else { 1 + fresh_key_size(count / 26) }
+}
+
+// Writes a number in base 26.
+fn letters(number: Int, width: Size) -> List<u8> {
+  require number >= 0
+  claim result == spelled(number, width)
+
+  if width == 0 { return [] }
+  letters(number / 26, width - 1) + ['a' + u8(number % 26)]
+}
+
+// A listed key becomes its fresh one. Any other becomes the fresh key of the listed one before it,
+// a dot, and as much of itself as tells it from other keys in the same gap.
+pub fn Translation.translate(self, key: SortKey) -> SortKey {
+  claim result == translated(self, key)
+
+  rank = @old_keys.partition_point(listed => listed <= key)
+  if rank == 0 { return concat([[dot], key]) }
+  (before, fresh) = (@old_keys[rank - 1], @fresh_keys[rank - 1])
+  if key == before { return fresh }
+  shared = if @old_keys.get(rank) is some(after) { shared_size(before, after) } else { 0 }
+  concat([fresh, [dot], key[shared..]])
+}
+
+// Returns how many characters two keys start with in common.
+fn shared_size(a: [u8], b: [u8]) -> Size {
+  claim result == common_start(a, b)
+
+  var size = 0
+  while size < a.size and size < b.size and a[size] == b[size] { size += 1 }
+  size
+}
+
+// Any two keys are in the same order after a translation as before it, whether it lists them or
+// not. So different keys also stay different.
+pub proof fn keeps_order(translation: Translation, a: SortKey, b: SortKey) {
+  claim translated(translation, a).less(translated(translation, b)) == (a < b)
+
+  if a < b { keeps_less(translation, a, b) }
+  if b < a { keeps_less(translation, b, a) }
+}
+
+// Every listed key becomes as short as the number of keys allows.
+pub proof fn shortens(translation: Translation, key: SortKey) {
+  require translation.old_keys.has(key)
+  claim translated(translation, key).size == width_for(translation.old_keys.size)
+}
+
+pub spec fn width_for(count: Int) -> Int {
+  if count < 26 { 1 } else { 1 + width_for(count / 26) }
+}
+
+pub spec fn translated(translation: Translation, key: [u8]) -> [u8] {
+  keys = translation.old_keys
+  rank = rank_of(keys, key)
+  if rank == 0 { return [dot] + key }
+  fresh = translation.fresh_keys[rank - 1]
+  if keys[rank - 1] == key { return fresh }
+  shared = if rank < keys.size { common_start(keys[rank - 1], keys[rank]) } else { 0 }
+  fresh + [dot] + key[min(shared, key.size)..]
+}
