@@ -1,0 +1,52 @@
+fn at(seconds: Int) -> Stamp { Stamp { time: seconds * 1s, device: 0, number: 0 } }
+
+fn Board.put(edit self, card: Str, column: Str, key: Str, seconds: Int) {
+  @place(Move { card, column, key: copy key.bytes }, at(seconds))
+}
+
+fn Board.outline(self) -> Text {
+  @view().map(column => "{column.name}[{column.cards.join(" ")}]").join(" ")
+}
+
+fn example() -> Board {
+  var board = Board()
+  board.add_column("done", at(2))
+  board.add_column("todo", at(1))
+  board.put("b", "todo", "u0", 3)
+  board.put("a", "todo", "n0", 4)
+  board
+}
+
+test "columns are shown oldest first, and cards by their keys" {
+  expect example().outline() == "todo[a b] done[] unsorted[]"
+}
+
+test "the later move wins, even if it arrives first" {
+  var board = example()
+  board.put("a", "done", "g1", 9)
+  board.put("a", "todo", "x2", 8)
+  expect board.outline() == "todo[b] done[a] unsorted[]"
+}
+
+test "a deleted card stays deleted" {
+  var board = example()
+  board.delete_card("a")
+  board.put("a", "done", "g1", 9)
+  expect board.outline() == "todo[b] done[] unsorted[]"
+}
+
+test "cards that were in a deleted column, or are moved into it later, fall back" {
+  var board = example()
+  board.delete_column("todo")
+  board.add_column("todo", at(8))
+  board.put("c", "todo", "r1", 9)
+  expect board.outline() == "done[] unsorted[a c b]"
+}
+
+test "the fallback column can't be deleted or doubled" {
+  var board = example()
+  board.add_column(fallback, at(5))
+  board.delete_column(fallback)
+  board.put("a", fallback, "g1", 9)
+  expect board.outline() == "todo[b] done[] unsorted[a]"
+}
