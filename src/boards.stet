@@ -1,5 +1,8 @@
 // One device's copy of the board. It ends up the same in whatever order the changes arrive.
 import ./sort_keys { SortKey }
+import ./translation { Translation, keeps_order, translated }
+
+part proofs/boards
 
 // The column that's always there, for cards whose own column has been deleted.
 pub const fallback: Str = "unsorted"
@@ -14,10 +17,15 @@ pub data Stamp {
 pub Stamp is Ordered
 
 // Puts a card somewhere. A card's first move adds it.
-pub data Move { card: Text, column: Text, key: SortKey }
+pub data Move {
+  card: Text,
+  column: Text,
+  key: SortKey,
+  epoch: Size,  // how many times the keys had been shortened, as far as its device knew
+}
 
-// Where a card is, and the stamp of the move that put it there.
-pub data Card { stamp: Stamp, column: Text, key: SortKey }
+// The move that put a card where it is, and what that move's key has since been translated to.
+pub data Card { move: Move, stamp: Stamp, key: SortKey }
 
 // A column as it's shown, with its cards from the top down.
 pub data Column { name: Text, cards: List<Text> }
@@ -27,7 +35,15 @@ pub type Board {
   pub readonly columns: Map<Text, Stamp> = Map(),
   pub readonly deleted_cards: Set<Text> = Set(),
   pub readonly deleted_columns: Set<Text> = Set(),
+  // All of them are kept, since a device may have been offline for any length of time.
+  pub readonly translations: List<Frozen<Translation>> = [],
 }
+  // A card's key has been through each translation that its move's device hadn't heard of, whether
+  // the move arrived before that translation or after it.
+  claim every _, card in @cards {
+    card.move.epoch <= @translations.size
+      and card.key == carried(@translations, card.move.epoch, card.move.key)
+  }
   claim not @columns.has(fallback)
   // What's deleted never comes back.
   claim every name in @deleted_cards { not @cards.has(name) }
@@ -61,14 +77,15 @@ pub fn Board.delete_card(edit self, name: Str) {
   @deleted_cards.add(name)
 }
 
-// Applies a move, unless its card has been deleted or has a later move.
+// Applies a move, unless its card has been deleted or has a later move. The translations that it
+// was made under have to be here first.
 pub fn Board.place(edit self, move: Move, stamp: Stamp) {
-  claim @cards.get(move.card)
-    == if (old self).is_beaten(move.card, stamp) {
-      (old @cards).get(move.card)
-    } else {
-      Card { stamp, column: move.column, key: move.key }
-    }
+  require move.epoch <= @translations.size
+  claim if (old self).is_beaten(move.card, stamp) {
+    identical(@cards, old @cards)
+  } else {
+    @cards.get(move.card) is some(card) and card.move == move and card.stamp == stamp
+  }
 
   // No other card moves, and a move never takes its card off the board.
   claim every other: Text {
@@ -78,19 +95,90 @@ pub fn Board.place(edit self, move: Move, stamp: Stamp) {
   claim @cards.has(move.card) or (old @deleted_cards).has(move.card)
 
   if @is_beaten(move.card, stamp) { return }
-  @cards[move.card] = Card { stamp, column: move.column, key: move.key }
+  var key = move.key
+  for epoch in move.epoch..@translations.size {
+    invariant key == carried(@translations[..epoch], move.epoch, move.key)
+
+    key = @translations[epoch].translate(key)
+  }
+
+  @cards[move.card] = Card { move, stamp, key }
 }
 
 fn Board.is_beaten(self, name: Str, stamp: Stamp) -> Bool {
   @deleted_cards.has(name) or (@cards.get(name) is some(card) and stamp <= card.stamp)
 }
 
+// Returns fresh keys for the cards that are here now.
+pub fn Board.fresh_keys(self) -> Translation {
+  claim every _, card in @cards { result.old_keys.has(card.key) }
+
+  Translation(@cards.map((_, card) => card.key))
+}
+
+// Applies the next translation. It may have been made from a board with other cards than these.
+pub fn Board.shorten(edit self, take translation: Frozen<Translation>) {
+  // No card comes, goes or changes its column.
+  claim every name: Text { @cards.get(name)?.move == (old @cards).get(name)?.move }
+  claim identical(@columns, old @columns)
+
+  // Any two cards stay in the same order.
+  claim every a, was_a in old @cards {
+    every b, was_b in old @cards { (@cards[a].key < @cards[b].key) == (was_a.key < was_b.key) }
+  }
+
+  spec before = @cards
+  translate_cards(edit @cards, translation.value)
+  prove every a, was_a in before {
+    every b, was_b in before { (@cards[a].key < @cards[b].key) == (was_a.key < was_b.key) }
+  } by {
+    keeps_order(translation.value, was_a.key, was_b.key)
+  }
+
+  @translations.push(translation)
+}
+
+fn translate_cards(edit cards: Map<Text, Card>, translation: Translation) {
+  claim every name: Text { cards.has(name) == (old cards).has(name) }
+  claim every name, was in old cards {
+    cards[name].move == was.move
+      and cards[name].stamp == was.stamp
+      and cards[name].key == translated(translation, was.key)
+  }
+
+  for _, edit card in cards { card.key = translation.translate(card.key) }
+}
+
+// Two cards are in the order that their keys had in every earlier epoch in which both keys
+// existed. So a late move is between the same cards as it was on the screen where it was made.
+pub proof fn late_moves_keep_their_place(board: Board, a: Text, b: Text, epoch: Size) {
+  require board.cards.has(a), board.cards.has(b)
+  require board.cards[a].move.epoch <= epoch, board.cards[b].move.epoch <= epoch
+  require epoch <= board.translations.size
+  claim (board.cards[a].key < board.cards[b].key)
+    == key_in_epoch(board, board.cards[a].move, epoch)
+      .less(key_in_epoch(board, board.cards[b].move, epoch))
+
+  carrying_keeps_order(board.translations, board.cards[a].move, board.cards[b].move, epoch)
+}
+
+pub spec fn key_in_epoch(board: Board, move: Move, epoch: Size) -> [u8] {
+  carried(board.translations[..min(epoch, board.translations.size)], move.epoch, move.key)
+}
+
+// What a key that was made in this epoch becomes, by all the translations from then on.
+pub spec fn carried(translations: [Frozen<Translation>], epoch: Size, key: [u8]) -> [u8] {
+  if translations.size <= epoch { return key }
+  last = translations.size - 1
+  translated(translations[last].value, carried(translations[..last], epoch, key))
+}
+
 // Returns the name of the column in which a card is shown.
 pub fn Board.shown_in(self, card: Card) -> Str {
-  claim result == if @columns.has(card.column) { card.column[..] } else { fallback }
-  claim if @deleted_columns.has(card.column) { result == fallback }
+  claim result == if @columns.has(card.move.column) { card.move.column[..] } else { fallback }
+  claim if @deleted_columns.has(card.move.column) { result == fallback }
 
-  if @columns.has(card.column) { card.column } else { fallback }
+  if @columns.has(card.move.column) { card.move.column } else { fallback }
 }
 
 // Returns what the screen shows: the columns from the oldest to the newest, and then the fallback.
@@ -166,22 +254,5 @@ fn Board.cards_in(self, column: Str) -> List<Text> {
 spec fn is_in_order(cards: Map<Text, Card>, names: [Text]) -> Bool {
   (every name in names { cards.has(name) }) and every j in 0..names.size {
     every i in 0..j { cards[names[i]].key <= cards[names[j]].key }
-  }
-}
-
-proof fn count_in_filter(names: [Text], name: Text, keep: fn(Text) -> Bool) {
-  claim names.filter(keep).count_of(name) == if keep(name) { names.count_of(name) } else { 0 }
-}
-
-proof fn counted_by_column(columns: [Column], names: [Text], card: Text, home: Text) {
-  require columns.size == names.size
-  require every i in 0..names.size {
-    columns[i].cards.count_of(card) == if names[i] == home { 1 } else { 0 }
-  }
-
-  claim columns.sum(column => column.cards.count_of(card)) == names.count_of(home)
-
-  if names.size > 0 {
-    counted_by_column(columns[..names.size - 1], names[..names.size - 1], card, home)
   }
 }

@@ -1,7 +1,9 @@
+import ./sort_keys { key_text }
+
 fn at(seconds: Int) -> Stamp { Stamp { time: seconds * 1s, device: 0, number: 0 } }
 
-fn Board.put(edit self, card: Str, column: Str, key: Str, seconds: Int) {
-  @place(Move { card, column, key: copy key.bytes }, at(seconds))
+fn Board.put(edit self, card: Str, column: Str, key: Str, seconds: Int, epoch: Size = 0) {
+  @place(Move { card, column, key: copy key.bytes, epoch }, at(seconds))
 }
 
 fn Board.outline(self) -> Text {
@@ -49,4 +51,35 @@ test "the fallback column can't be deleted or doubled" {
   board.delete_column(fallback)
   board.put("a", fallback, "g1", 9)
   expect board.outline() == "todo[b] done[] unsorted[a]"
+}
+
+fn Board.key_of(self, card: Str) -> Text { key_text(@cards[card].key) }
+
+test "shortening gives every card a short key" {
+  var board = example()
+  board.put("c", "todo", "n0n0n0n1", 5)
+  board.shorten(Frozen.of(board.fresh_keys()))
+  expect board.outline() == "todo[a c b] done[] unsorted[]"
+  expect ["a", "c", "b"].map(card => board.key_of(card)) == ["g", "m", "s"]
+}
+
+test "a move that's two shortenings late gets the key that it would have got on time" {
+  var late = example(), on_time = example()
+  on_time.put("c", "todo", "r1", 5)
+  for _ in 0..2 {
+    translation = Frozen.of(late.fresh_keys())
+    late.shorten(translation)
+    on_time.shorten(translation)
+  }
+
+  late.put("c", "todo", "r1", 5)
+  expect late.outline() == "todo[a c b] done[] unsorted[]"
+  expect late.key_of("c") == "i.i.r1" and late == on_time
+}
+
+test "a move under the new keys isn't translated again" {
+  var board = example()
+  board.shorten(Frozen.of(board.fresh_keys()))
+  board.put("c", "todo", "m1", 5, epoch: 1)
+  expect board.key_of("c") == "m1" and board.outline() == "todo[a c b] done[] unsorted[]"
 }

@@ -88,11 +88,11 @@ fn shared_size(a: [u8], b: [u8]) -> Size {
 
 // Any two keys are in the same order after a translation as before it, whether it lists them or
 // not. So different keys also stay different.
-pub proof fn keeps_order(translation: Translation, a: SortKey, b: SortKey) {
-  claim translated(translation, a).less(translated(translation, b)) == (a < b)
+pub proof fn keeps_order(translation: Translation, a: [u8], b: [u8]) {
+  claim translated(translation, a).less(translated(translation, b)) == a.less(b)
 
-  if a < b { keeps_less(translation, a, b) }
-  if b < a { keeps_less(translation, b, a) }
+  if a.less(b) { keeps_less(translation, a, b) }
+  if b.less(a) { keeps_less(translation, b, a) }
 }
 
 // Every listed key becomes as short as the number of keys allows.

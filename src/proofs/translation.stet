@@ -57,8 +57,8 @@ proof fn shares_start(low: [u8], key: [u8], high: [u8], size: Int) {
   }
 }
 
-proof fn keeps_less(translation: Translation, a: SortKey, b: SortKey) {
-  require a < b
+proof fn keeps_less(translation: Translation, a: [u8], b: [u8]) {
+  require a.less(b)
   claim translated(translation, a).less(translated(translation, b))
 
   keys = translation.old_keys
