@@ -1,0 +1,66 @@
+// Chooses the key for a card that's dropped on a screen.
+import ./boards { Board }
+import ./sort_keys { SortKey, between }
+
+// Where in a column a card is dropped.
+pub type Spot = top | bottom | after(Text)
+
+// Returns a key between those of the spot's neighbors.
+//
+// It also differs from the keys in all other columns, since deleting columns brings their cards
+// together, and nothing could be dropped between two cards with one key.
+pub fn key_for_drop(board: Board, column: Str, spot: Spot, device: Size) -> SortKey {
+  require if spot is :after(name) { board.cards.has(name) }
+  claim every _, card in board.cards {
+    match spot {
+      :top => result < card.key
+      :bottom => if board.shown_in(card) == column { card.key < result } else { card.key != result }
+      :after(name) => if card.key <= board.cards[name].key {
+        card.key < result
+      } else {
+        result < card.key
+      }
+    }
+  }
+
+  above: SortKey? = match spot {
+    :top => none
+    :bottom => last_key(board, column)
+    :after(name) => copy board.cards[name].key
+  }
+
+  between(above, next_key(board, above), device)
+}
+
+fn last_key(board: Board, column: Str) -> SortKey? {
+  claim every _, card in board.cards {
+    if board.shown_in(card) == column { result is some(last) and card.key <= last }
+  }
+
+  var last: SortKey? = none
+  for _, card in board.cards {
+    if is_after(card.key, last) and board.shown_in(card) == column { last = card.key }
+  }
+
+  last
+}
+
+// Returns the first key after `start` in any column.
+fn next_key(board: Board, start: SortKey?) -> SortKey? {
+  claim if result is some(next) { is_after(next, start) }
+  claim every _, card in board.cards {
+    if is_after(card.key, start) { result is some(next) and next <= card.key }
+  }
+
+  var next: SortKey? = none
+  for _, card in board.cards {
+    if next is some(best) and best <= card.key { continue }
+    if is_after(card.key, start) { next = card.key }
+  }
+
+  next
+}
+
+fn is_after(key: SortKey, start: SortKey?) -> Bool {
+  if start is some(low) { low < key } else { true }
+}

@@ -1,0 +1,35 @@
+import ./boards { Move, Stamp, fallback }
+
+fn drop_card(edit board: Board, card: Str, column: Str, spot: Spot, time: Duration) {
+  key = key_for_drop(board, column, spot, 0)
+  board.place(Move { card, column, key, epoch: 0 }, Stamp { time, device: 0, number: 0 })
+}
+
+fn with_columns(names: [Str]) -> Board {
+  var board = Board()
+  for number, name in names {
+    board.add_column(name, Stamp { time: 0s, device: 0, number })
+  }
+
+  board
+}
+
+test "a card goes to the top, to the bottom or after another" {
+  var board = with_columns(["todo"])
+  drop_card(edit board, "a", "todo", :bottom, 1s)
+  drop_card(edit board, "b", "todo", :bottom, 2s)
+  drop_card(edit board, "c", "todo", :top, 3s)
+  drop_card(edit board, "d", "todo", :after("a"), 4s)
+  expect board.view()[0].cards == ["c", "a", "d", "b"]
+}
+
+test "a card fits between two that fell back from different columns" {
+  var board = with_columns(["left", "right"])
+  drop_card(edit board, "a", "left", :bottom, 1s)
+  drop_card(edit board, "b", "right", :bottom, 2s)
+  board.delete_column("left")
+  board.delete_column("right")
+  drop_card(edit board, "c", fallback, :after("b"), 3s)
+  drop_card(edit board, "d", fallback, :bottom, 4s)
+  expect board.view()[0].cards == ["b", "c", "a", "d"]
+}
