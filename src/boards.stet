@@ -9,7 +9,8 @@ pub const fallback: Str = "unsorted"
 
 // When and where a change was made. No two changes have the same stamp, and the greater one wins.
 pub data Stamp {
-  time: Duration,  // by that device's clock
+  time: Duration,  // by that device's clock, but never before the move that this one replaces
+  step: Size = 0,  // puts it after that move when their times are equal
   device: Size,
   number: Size,  // how many changes that device had made before
 }

@@ -1,0 +1,125 @@
+// A device's board, and the journal of the changes that made it.
+//
+// A change is only applied after all those that its device had seen. So a move never gets here
+// before its column, or before the translations that its key was made under.
+import ./actions { Action, Drop, designated }
+import ./boards { Board, Move, Stamp }
+import ./drops { key_for_drop }
+import ./translation { Translation }
+
+// For each device, how many of its changes have been applied.
+pub type Version = List<Size>
+
+pub type Effect =
+  | add_column(Text)
+  | delete_column(Text)
+  | move(Move)
+  | delete_card(Text)
+  | shorten(Frozen<Translation>)
+
+pub data Change {
+  stamp: Stamp,
+  seen: Version,     // what its device had applied before it
+  replaces: Stamp?,  // the move that had put its card where that device showed it
+  effect: Effect,
+}
+
+pub type Replica {
+  pub readonly device: Size,
+  pub readonly version: Version,
+  pub readonly board: Board = Board(),
+  pub readonly journal: List<Frozen<Change>> = [],  // in the order that they were applied
+}
+
+pub fn Replica.new(device: Size, device_count: Size) -> Replica {
+  require device < device_count
+
+  Replica { device, version: List.filled(device_count, 0) }
+}
+
+// Takes an action on this device's screen, or fails with a Refusal.
+pub fn Replica.act(edit self, action: Action, now: Duration) {
+  claim if fails { identical(self, old self) }
+  claim if action is :shorten and old @device != designated { fails }
+
+  // A drop takes effect on its own screen, however wrong anyone's clock is.
+  claim if succeeds and action is :add_card(drop) | :move_card(drop) {
+    @board.cards.get(drop.card) is some(card) and @board.shown_in(card) == drop.column
+  }
+
+  if action.refusal(@board, @device) is some(refusal) { fail refusal }
+  replaces: Stamp? = match action {
+    :move_card(drop) => @board.cards[drop.card].stamp
+    :delete_card(name) => @board.cards[name].stamp
+    :add_column(_) | :delete_column(_) | :add_card(_) | :shorten => none
+  }
+
+  stamp = @next_stamp(now, replaces)
+  @apply(Frozen.of(Change { stamp, seen: @version, replaces, effect: @effect_of(action) }))
+}
+
+fn Replica.next_stamp(self, now: Duration, replaces: Stamp?) -> Stamp {
+  claim if replaces is some(earlier) { earlier < result }
+
+  stamp = Stamp { time: now, device: @device, number: @version[@device] }
+  if replaces is some(earlier) and now <= earlier.time {
+    return Stamp { ..stamp, time: earlier.time, step: earlier.step + 1 }
+  }
+
+  stamp
+}
+
+fn Replica.effect_of(self, action: Action) -> Effect {
+  match action {
+    :add_column(name) => :add_column(name)
+    :delete_column(name) => :delete_column(name)
+    :add_card(drop) | :move_card(drop) => :move(@move_for(drop))
+    :delete_card(name) => :delete_card(name)
+    :shorten => :shorten(Frozen.of(@board.fresh_keys()))
+  }
+}
+
+fn Replica.move_for(self, drop: Drop) -> Move {
+  key = key_for_drop(@board, drop.column, drop.spot, @device)
+  Move { card: drop.card, column: drop.column, key, epoch: @board.translations.size }
+}
+
+// Applies a change that a device of this board made, unless it's a repeat or has overtaken one that
+// it depends on. Nothing is lost by ignoring that, since `changes_since` will give it again.
+pub fn Replica.receive(edit self, change: Frozen<Change>) {
+  is_next = change.stamp.number == @version[change.stamp.device]
+  if is_next and includes(@version, change.seen) { @apply(change) }
+}
+
+fn Replica.apply(edit self, take change: Frozen<Change>) {
+  match change.effect {
+    :add_column(name) => @board.add_column(name, change.stamp)
+    :delete_column(name) => @board.delete_column(name)
+    :move(move) => @board.place(move, change.stamp)
+    :delete_card(name) => @board.delete_card(name)
+    :shorten(translation) => @board.shorten(translation)
+  }
+
+  @version[change.stamp.device] += 1
+  @journal.push(change)
+}
+
+fn includes(version: Version, other: Version) -> Bool {
+  every device, count in other { count <= version[device] }
+}
+
+// Returns the changes that a device with this version lacks, in an order that it can apply.
+pub fn Replica.changes_since(self, version: Version) -> List<Frozen<Change>> {
+  var lacking = 0
+  for device, count in @version { lacking += max(count - version[device], 0) }
+
+  // They're usually the newest, so search from the end.
+  var found = List<Frozen<Change>>()
+  for change in reverse @journal {
+    if found.size == lacking { break }
+    if change.stamp.number >= version[change.stamp.device] { found.push(change) }
+  }
+
+  found.reverse()
+  found
+}

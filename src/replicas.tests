@@ -1,0 +1,55 @@
+import ./helpers { add, catch_up, move, outline, three_replicas }
+
+test "the later of two competing moves wins on both screens" {
+  var (_, ann, bob) = three_replicas()
+  ann.act(move("a", "done"), 2s)
+  bob.act(move("a", "todo"), 1s)
+  catch_up(edit ann, bob)
+  catch_up(edit bob, ann)
+  expect outline(ann) == "todo[b c] done[a] unsorted[]" and ann.board == bob.board
+}
+
+test "on a tie, the device that's listed later wins" {
+  var (_, ann, bob) = three_replicas()
+  ann.act(move("a", "done"), 1s)
+  bob.act(move("a", "todo"), 1s)
+  catch_up(edit ann, bob)
+  expect outline(ann) == "todo[b c a] done[] unsorted[]"
+}
+
+test "a clock that's far ahead doesn't pin a card" {
+  var (_, ann, bob) = three_replicas()
+  bob.act(move("a", "done"), Duration.from_ms(Int.max_value()))
+  catch_up(edit ann, bob)
+  ann.act(move("a", "todo"), 1s)
+  catch_up(edit bob, ann)
+  expect outline(bob) == "todo[b c a] done[] unsorted[]"
+}
+
+test "a change waits for those that it depends on, and is applied once" {
+  var (office, ann, bob) = three_replicas()
+  office.act(:shorten, 1s)
+  catch_up(edit ann, office)
+  ann.act(move("c", "todo", :after("a")), 2s)
+  [shortening, later_move] = ann.changes_since(bob.version) else panic("bob lacks two changes")
+  bob.receive(later_move)
+  expect outline(bob) == "todo[a b c] done[] unsorted[]"
+  for change in [shortening, shortening, later_move, later_move] { bob.receive(change) }
+  expect outline(bob) == "todo[a c b] done[] unsorted[]" and bob.journal == ann.journal
+}
+
+test "an action that makes no sense on this screen is refused" {
+  var (_, ann, _) = three_replicas()
+  ann.act(:delete_card("c"), 1s)
+  ann.act(:delete_column("done"), 1s)
+  expect ann.act(move("c", "todo"), 2s) fails :no_card("c")
+  expect ann.act(:delete_card("c"), 2s) fails :no_card("c")
+  expect ann.act(move("a", "todo", :after("c")), 2s) fails :no_card("c")
+  expect ann.act(move("a", "done"), 2s) fails :no_column("done")
+  expect ann.act(:delete_column("done"), 2s) fails :no_column("done")
+  expect ann.act(move("a", "unsorted", :after("b")), 2s) fails :not_in_column("b", "unsorted")
+  expect ann.act(add(each("a", "c"), "todo"), 2s) fails :name_used(_)
+  expect ann.act(:add_column(each("todo", "done", "unsorted")), 2s) fails :name_used(_)
+  expect ann.act(:delete_column("unsorted"), 2s) fails :deletes_fallback
+  expect ann.act(:shorten, 2s) fails :not_designated
+}
