@@ -1,0 +1,112 @@
+// The rules that each device follows: what it saves, what it sends, and when keys are shortened.
+//
+// A node announces each change once, and also asks its peers in turn for what it lacks. The asking
+// makes up for every lost message, so there are no acknowledgements or retries.
+import ./actions { Action, designated }
+import ./boards { Board }
+import ./replicas { Change, Replica, Version }
+import ./translation { fresh_key_size }
+
+// How often `tick` is to be called.
+pub const tick_interval = 1s
+
+pub type Message =
+  | changes(List<Frozen<Change>>)
+  | catch_up(Version)  // asks for the changes that this version lacks
+
+pub data Packet { from: Size, to: Size, message: Message }
+
+pub data Config {
+  device: Size,
+  device_count: Size,
+  max_key_size: Size,  // a longer key makes the designated node shorten them all
+} where device < device_count
+
+// All that survives a crash, which is the start of the node's journal.
+pub type Disk = List<Frozen<Change>>
+
+pub type Node {
+  config: Config,
+  pub readonly replica: Replica,
+  pub readonly disk: Disk,
+  last_asked: Size,
+}
+  claim @disk.is_prefix_of(@replica.journal)
+
+// Starts a node from what it had saved, which is nothing the first time.
+pub fn Node.start(config: Config, disk: Disk) -> Node {
+  var replica = Replica(config.device, config.device_count)
+  for change in disk { replica.receive(change) }
+  if replica.journal.size != disk.size { panic("a saved journal is in an order that applies") }
+  Node { config, disk: replica.journal, replica, last_asked: config.device }
+}
+
+// Takes an action on this device's screen, or fails with a Refusal.
+pub fn Node.act(edit self, action: Action, now: Duration) -> List<Packet> {
+  // The change is on disk before anyone sees it, along with all that it depends on. Otherwise a
+  // crash could lose it, and the next change would be given its number.
+  claim if succeeds { @disk == @replica.journal }
+
+  @replica.act(action, now)
+  @save()
+  var packets = List<Packet>()
+  for peer in 0..@config.device_count {
+    if peer != @config.device { packets.push(@packet(peer, :changes(@disk.last_items(1)))) }
+  }
+
+  packets
+}
+
+// Others' changes aren't saved until the next tick, since they can be fetched again after a crash.
+pub fn Node.receive(edit self, packet: Packet) -> List<Packet> {
+  match packet.message {
+    :changes(changes) => {
+      for change in changes { @replica.receive(change) }
+      []
+    }
+    :catch_up(version) => {
+      changes = @replica.changes_since(version)
+      if changes.is_empty() { [] } else { [@packet(packet.from, :changes(changes))] }
+    }
+  }
+}
+
+pub fn Node.tick(edit self, now: Duration) -> List<Packet> {
+  @save()
+  var packets = List<Packet>()
+  if @wants_to_shorten() {
+    packets = @act(:shorten, now) catch _ { panic("the designated node may always shorten") }
+  }
+
+  if @config.device_count > 1 {
+    @last_asked = @config.peer_after(@last_asked)
+    packets.push(@packet(@last_asked, :catch_up(@replica.version)))
+  }
+
+  packets
+}
+
+pub fn Node.wants_to_shorten(self) -> Bool {
+  @config.device == designated and has_overgrown_key(@replica.board, @config.max_key_size)
+}
+
+// A key that's no longer than a fresh one isn't overgrown, or shortening would never end.
+fn has_overgrown_key(board: Board, max_key_size: Size) -> Bool {
+  limit = max(max_key_size, fresh_key_size(board.cards.size))
+  board.cards.any((_, card) => card.key.size > limit)
+}
+
+fn Config.peer_after(self, peer: Size) -> Size {
+  next = (peer + 1) % @device_count
+  if next == @device { (next + 1) % @device_count } else { next }
+}
+
+fn Node.save(edit self) {
+  claim @disk == @replica.journal
+
+  @disk.extend(@replica.journal[@disk.size..])
+}
+
+fn Node.packet(self, to: Size, take message: Message) -> Packet {
+  Packet { from: @config.device, to, message }
+}
