@@ -1,4 +1,5 @@
 // Shared by the tests of several modules.
+import random
 import ./actions { Action, Drop }
 import ./drops { Spot }
 import ./replicas { Replica }
@@ -27,4 +28,27 @@ pub fn three_replicas() -> (Replica, Replica, Replica) {
   catch_up(edit ann, office)
   catch_up(edit bob, office)
   (office, ann, bob)
+}
+
+// Uses few names, so that devices often compete for a card or a gap. Many of these are refused.
+pub fn any_action(edit rng: random.Rng, replica: Replica) -> Action {
+  view = replica.board.view()
+  column = view[rng.below(view.size)]
+  card = "card{rng.below(9)}"
+  spot: Spot = match rng.choice(column.cards) {
+    some(above) if rng.chance(0.5) => :after(above)
+    else => if rng.chance(0.5) { :top } else { :bottom }
+  }
+
+  match rng.below(40) {
+    0 => :delete_card(card)
+    1 => :delete_column(column.name)
+    2..=5 => :add_column("column{rng.below(5)}")
+    6..=14 => :shorten
+    else => if replica.board.cards.has(card) {
+      move(card, column.name, spot)
+    } else {
+      add(card, column.name, spot)
+    }
+  }
 }

@@ -4,8 +4,7 @@ import random
 import ./actions { Action, Drop }
 import ./boards { Column }
 import ./conflicts { lost_moves }
-import ./drops { Spot }
-import ./helpers { add, catch_up, move }
+import ./helpers { any_action, catch_up }
 import ./replicas { Replica }
 
 // An action that a device took. Its id is its place in the model's list, so a later one's is
@@ -104,29 +103,6 @@ fn Model.check(edit self, replica: Replica) {
 
   expect lost_moves(replica.journal).map(each => (each.stamp.device, each.stamp.number))
     == lost.map(deed => (deed.device, deed.number))
-}
-
-// Uses few names, so that devices often compete for a card or a gap. Many of these are refused.
-fn any_action(edit rng: random.Rng, replica: Replica) -> Action {
-  view = replica.board.view()
-  column = view[rng.below(view.size)]
-  card = "card{rng.below(9)}"
-  spot: Spot = match rng.choice(column.cards) {
-    some(above) if rng.chance(0.5) => :after(above)
-    else => if rng.chance(0.5) { :top } else { :bottom }
-  }
-
-  match rng.below(40) {
-    0 => :delete_card(card)
-    1 => :delete_column(column.name)
-    2..=5 => :add_column("column{rng.below(5)}")
-    6..=14 => :shorten
-    else => if replica.board.cards.has(card) {
-      move(card, column.name, spot)
-    } else {
-      add(card, column.name, spot)
-    }
-  }
 }
 
 // Passes on some of the changes that one replica lacks, with gaps, repeats and in any order.

@@ -86,7 +86,7 @@ pub fn Node.tick(edit self, now: Duration) -> List<Packet> {
   packets
 }
 
-pub fn Node.wants_to_shorten(self) -> Bool {
+fn Node.wants_to_shorten(self) -> Bool {
   @config.device == designated and has_overgrown_key(@replica.board, @config.max_key_size)
 }
 

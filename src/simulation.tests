@@ -1,0 +1,86 @@
+import ./conflicts { lost_moves }
+import ./helpers { add, any_action, move, outline }
+import ./replicas { Change, Replica }
+
+fn three_devices(seed: Int, max_key_size: Size = 12) -> Simulation {
+  conditions = Conditions { loss: 40, max_delay: 3s }
+  Simulation(["office", "ann", "bob"], Settings { seed, conditions, max_key_size })
+}
+
+fn Simulation.replica(self, device: Size) -> read Replica {
+  node = @devices[device].node() else panic("the device is running")
+  node.replica
+}
+
+test "an offline device is cut off until it's back" (seed: Int) {
+  var simulation = three_devices(seed)
+  simulation.trigger(1, :offline)
+  simulation.act(1, add("a", "unsorted"))
+  simulation.act(2, :add_column("todo"))
+  simulation.sync()
+  expect outline(simulation.replica(0)) == "todo[] unsorted[]"
+  expect outline(simulation.replica(1)) == "unsorted[a]"
+
+  simulation.trigger(1, :online)
+  simulation.sync()
+  expect outline(simulation.replica(each(0..3))) == "todo[] unsorted[a]"
+}
+
+test "moves spread while the designated node is down, and it shortens keys once it's back" (
+  seed: Int,
+) {
+  var simulation = three_devices(seed, max_key_size: 3)
+  simulation.trigger(0, :crash)
+  expect simulation.act(0, :shorten) fails IsDown {}
+  simulation.act(1, add("a", "unsorted"))
+  simulation.act(1, add("b", "unsorted"))
+  for _ in 0..20 {
+    for card in ["a", "b"] { simulation.act(1, move(card, "unsorted", :top)) }
+  }
+
+  simulation.sync()
+  expect outline(simulation.replica(2)) == "unsorted[b a]"
+  expect simulation.replica(2).board.cards["b"].key.size > 3
+
+  simulation.trigger(0, :restart)
+  simulation.sync()
+  expect outline(simulation.replica(2)) == "unsorted[b a]"
+  expect simulation.replica(2).board.cards.all((_, card) => card.key.size <= 3)
+}
+
+test "whatever is lost, delayed or crashes, every action reaches every device once" (seed: Int) {
+  var simulation = three_devices(seed, max_key_size: 3), rng = random.new(seed)
+  var made = List<Frozen<Change>>()
+  for _ in 0..150 {
+    device = rng.below(3)
+    match rng.below(10) {
+      0..=1 => simulation.trigger(device, Event.all[rng.below(Event.all.size)])
+      2..=3 => simulation.wait(rng.below(2000) * 1ms)
+      else => if simulation.devices[device].state is :running(_) {
+        at = simulation.replica(device).journal.size
+        action = any_action(edit rng, simulation.replica(device))
+        simulation.act(device, action) catch _ { continue }
+        made.push(simulation.replica(device).journal[at])
+      }
+    }
+
+    for each_device in simulation.devices {
+      node = each_device.node() else continue
+      cards = node.replica.board.cards
+      expect Set.of(cards.map((_, card) => card.key)).size == cards.size
+    }
+  }
+
+  for device in 0..3 {
+    simulation.trigger(device, :restart)
+    simulation.trigger(device, :online)
+  }
+
+  simulation.sync()
+  for device in 0..3 {
+    replica = simulation.replica(device)
+    expect made.all(change => replica.journal.count(each => each == change) == 1)
+    expect replica.board == simulation.replica(0).board
+    expect lost_moves(replica.journal) == lost_moves(simulation.replica(0).journal)
+  }
+}
