@@ -1,0 +1,65 @@
+// Describes each device's board, its key lengths and its lost moves.
+import unicode
+import ./boards { Board }
+import ./conflicts { LostMove, lost_moves }
+import ./simulation { Device, Simulation }
+import ./sort_keys { key_text }
+
+// Devices that have exactly the same to show are listed together.
+pub fn report(simulation: Simulation) -> Text {
+  var screens = Map<Text, List<Text>>()
+  for device in simulation.devices {
+    label = if device.is_online { "{device.name}" } else { "{device.name} (offline)" }
+    screens.get_or_insert(screen(device, simulation.devices), []).push(label)
+  }
+
+  network = simulation.network
+  var text = "== At {simulation.now}: {network.sent.with_noun("packet", "packets")} sent, "
+  text.add("{network.lost} lost, {simulation.crashes.with_noun("crash", "crashes")} ==\n")
+  for body, labels in screens {
+    text.add("\n{labels.join(", ")}\n")
+    for line in body.lines() { text.add("  {line}\n") }
+  }
+
+  text
+}
+
+fn screen(device: Device, devices: [Device]) -> Text {
+  node = device.node() else return "Crashed\n"
+  var text = card_table(node.replica.board) + key_lengths(node.replica.board)
+  lost = lost_moves(node.replica.journal)
+  text.add(if lost.is_empty() { "Lost moves: none\n" } else { "Lost moves:\n" })
+  for each in lost { text.add("  {describe_loss(each, devices)}\n") }
+  text
+}
+
+fn card_table(board: Board) -> Text {
+  var rows: List<List<Text>> = [["COLUMN", "CARD", "KEY", "LENGTH"]]
+  for column in board.view() {
+    if column.cards.is_empty() { rows.push([column.name]) }
+    for at, name in column.cards {
+      card = board.cards[name]
+      heading: Text = if at == 0 { column.name } else { "" }
+      var row: List<Text> = [heading, name, key_text(card.key), "{card.key.size}"]
+      if card.move.column != column.name { row.push("from deleted column {card.move.column}") }
+      rows.push(row)
+    }
+  }
+
+  unicode.format_table(rows, [:left, :left, :left, :right])
+}
+
+fn key_lengths(board: Board) -> Text {
+  shortened = "shortened {board.translations.size.with_noun("time", "times")}"
+  sizes = board.cards.map((_, card) => card.key.size)
+  longest = sizes.max() else return "Keys: none, {shortened}\n"
+  mean = F64(sizes.sum()) / F64(sizes.size)
+  "Keys: longest {longest}, mean {mean.to_fixed(1)}, {shortened}\n"
+}
+
+fn describe_loss(lost: LostMove, devices: [Device]) -> Text {
+  (loser, winner) = (lost.stamp, lost.winner.stamp)
+  rival: Text = if lost.winner.effect is :move(move) { "move to {move.column}" } else { "deletion" }
+  "{lost.move.card}: {devices[loser.device].name}'s move to {lost.move.column} at {loser.time} "
+    + "lost to {devices[winner.device].name}'s {rival} at {winner.time}"
+}
