@@ -1,0 +1,59 @@
+import ./helpers { add, move }
+
+test "every kind of line is read" {
+  script = parse("""
+    # The first device is the designated one.
+    devices office ann
+
+    ann: add column todo  # a comment
+    ann: add card a#1 to todo
+    ann: add card b to todo at top
+    ann: move b to todo after a#1
+    ann: move b to todo at bottom
+    ann: delete card b
+    ann: delete column todo
+    office: shorten
+    office: crash
+    wait 1.5s
+    sync
+    show
+    """)
+
+  expect script.devices == ["office", "ann"]
+  expect script.steps == [
+    (4, :act(1, :add_column("todo"))),
+    (5, :act(1, add("a#1", "todo"))),
+    (6, :act(1, add("b", "todo", :top))),
+    (7, :act(1, move("b", "todo", :after("a#1")))),
+    (8, :act(1, move("b", "todo"))),
+    (9, :act(1, :delete_card("b"))),
+    (10, :act(1, :delete_column("todo"))),
+    (11, :act(0, :shorten)),
+    (12, :trigger(0, :crash)),
+    (13, :wait(1.5s)),
+    (14, :sync),
+    (15, :show),
+  ]
+}
+
+fn mistake_in(text: Str) -> Text {
+  _ = parse(text) catch mistake { return "{mistake.line}: {mistake.message}" }
+  "none"
+}
+
+test "a script needs its devices first" {
+  expect mistake_in(each("", "sync", "devices")) == "1: {expected_devices}"
+}
+
+test mistake_in {
+  "devices ann ann"                        => "1: ann is listed twice"
+  "devices ann\nbob: crash"                => "2: there's no device bob"
+  "devices ann\nwait -1s"                  => "2: expected a time to wait, such as 500ms or 2s"
+  "devices ann\nann crash"                 => "2: expected wait, sync, show, or a device's name and a colon"
+  "devices ann\nann: move a to b after"    => "2: expected at top, at bottom or after CARD"
+  "devices ann\nann: add column \u{1b}[2J" => "2: the line has a control character"
+}
+
+test "an unknown action is met with a list of the known ones" {
+  expect mistake_in("devices ann\nann:").starts_with("2: expected add column NAME, add card")
+}
