@@ -37,10 +37,15 @@ pub fn Refusal.message(self) -> Text {
 // Returns why a device that shows this board can't take the action, or none if it can.
 pub fn Action.refusal(self, board: Board, device: Size) -> Refusal? {
   match self {
-    :add_column(name) => if is_shown(board, name) or board.deleted_columns.has(name) { :name_used(name) } else { none }
+    :add_column(name) => if is_shown(board, name) or board.deleted_columns.has(name) {
+      :name_used(name)
+    } else {
+      none
+    }
     :delete_column(name) if name == fallback => :deletes_fallback
     :delete_column(name) => if board.columns.has(name) { none } else { :no_column(name) }
-    :add_card(drop) if board.cards.has(drop.card) or board.deleted_cards.has(drop.card) => :name_used(drop.card)
+    :add_card(drop) if board.cards.has(drop.card) or board.deleted_cards.has(drop.card) =>
+      :name_used(drop.card)
     :move_card(drop) if not board.cards.has(drop.card) => :no_card(drop.card)
     :add_card(drop) | :move_card(drop) => drop.refusal(board)
     :delete_card(name) => if board.cards.has(name) { none } else { :no_card(name) }

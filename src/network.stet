@@ -5,7 +5,7 @@ import ./nodes { Packet }
 // Something has to get through, or devices could never catch up.
 pub type LossPercent = Int where 0 <= it <= 99, "must be from 0 to 99"
 
-pub type Delay = Duration where it >= 0s, "can't be negative"
+pub type Delay = Duration where it >= 0s
 
 pub data Conditions { loss: LossPercent, max_delay: Delay }
 
@@ -44,7 +44,10 @@ fn arrives_first(a: Flight, b: Flight) -> Bool { (a.arrival, a.number) < (b.arri
 
 test "about the given share is lost, and the rest arrives in time but out of order" {
   var network = Network(Conditions { loss: 30, max_delay: 1s }, random.new(1))
-  for _ in 0..1000 { network.send(Packet { from: 0, to: 1, message: :changes([]) }, 5s) }
+  for _ in 0..1000 {
+    network.send(Packet { from: 0, to: 1, message: :changes([]) }, 5s)
+  }
+
   expect network.next_arrival(4.999s) is none
 
   var flights = List<Flight>()

@@ -19,7 +19,7 @@ pub data Packet { from: Size, to: Size, message: Message }
 pub data Config {
   device: Size,
   device_count: Size,
-  max_key_size: Size,  // a longer key makes the designated node shorten them all
+  max_key_size: Int,  // a longer key makes the designated node shorten them all
 } where device < device_count
 
 // All that survives a crash, which is the start of the node's journal.
@@ -91,7 +91,7 @@ fn Node.wants_to_shorten(self) -> Bool {
 }
 
 // A key that's no longer than a fresh one isn't overgrown, or shortening would never end.
-fn has_overgrown_key(board: Board, max_key_size: Size) -> Bool {
+fn has_overgrown_key(board: Board, max_key_size: Int) -> Bool {
   limit = max(max_key_size, fresh_key_size(board.cards.size))
   board.cards.any((_, card) => card.key.size > limit)
 }

@@ -8,7 +8,7 @@ import ./nodes { Config, Disk, Node, Packet, tick_interval }
 // An action takes a moment, so that of two actions one is always the later.
 const action_time = 1ms
 
-pub data Settings { seed: Int, conditions: Conditions, max_key_size: Size }
+pub data Settings { seed: Int, conditions: Conditions, max_key_size: Int }
 
 pub type State = running(Node) | crashed(Disk)
 
