@@ -3,8 +3,10 @@ import cli
 import io
 import system
 import ./network { Conditions, Delay, LossPercent }
+import ./report { report }
 import ./scripts { Mistake }
 import ./simulation { Settings }
+import ./workday { Workday }
 
 type KeySize = Int where it >= 1, "must be at least 1"
 
@@ -20,6 +22,7 @@ data Options {
 
 type Command =
   | run(script: cli.FileOrDash)  // follow a script, or standard input for -
+  | random(Workday)              // make up a day of moves, outages and crashes
 
 Options is cli.Cli {
   loss as "--loss PERCENT", max_key as "--max-key LENGTH", command as "COMMAND"
@@ -52,5 +55,9 @@ fn main() -> u8 {
   options = cli.read<Options>("cards") catch e { return cli.report(e) }
   match options.command {
     :run(file) => run_script(file, options.settings())
+    :random(day) => {
+      print(report(day.run(options.settings())))
+      0
+    }
   }
 }

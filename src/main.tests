@@ -65,3 +65,11 @@ test "a missing file or an option that's out of range exits with 2" with scenari
     }
   })
 }
+
+test "a random day ends with all its devices showing one board" with scenarios {
+  with_tool(() => {
+    ran = run_command("random --devices 4 --cards 5 --steps 40 --seed 3")
+    expect ran.exit_code == 0 and ran.stdout.contains("\noffice, device1, device2, device3\n")
+    expect run_command("random --devices 0").exit_code == 2
+  })
+}
