@@ -6,22 +6,19 @@ import ./sort_keys { SortKey, between }
 pub type Spot = top | bottom | after(Text)
 
 // Returns a key between those of the spot's neighbors.
-//
-// It also differs from the keys in all other columns, since deleting columns brings their cards
-// together, and nothing could be dropped between two cards with one key.
 pub fn key_for_drop(board: Board, column: Str, spot: Spot, device: Size) -> SortKey {
   require if spot is :after(name) { board.cards.has(name) }
   claim every _, card in board.cards {
-    match spot {
-      :top => result < card.key
-      :bottom => if board.shown_in(card) == column { card.key < result } else { card.key != result }
-      :after(name) => if card.key <= board.cards[name].key {
-        card.key < result
-      } else {
-        result < card.key
+    if board.shown_in(card) == column {
+      match spot {
+        :top => result < card.key
+        :bottom => card.key < result
+        :after(name) => (card.key < result) == (card.key <= board.cards[name].key)
       }
     }
   }
+
+  claim every _, card in board.cards { card.key != result }
 
   above: SortKey? = match spot {
     :top => none
@@ -29,7 +26,18 @@ pub fn key_for_drop(board: Board, column: Str, spot: Spot, device: Size) -> Sort
     :after(name) => copy board.cards[name].key
   }
 
-  between(above, next_key(board, above), device)
+  below = next_key(board, column, above)
+  var key = between(above, below, device)
+
+  // Avoid the keys in other columns too, since deleting columns brings their cards together, and
+  // nothing could be dropped between two cards with one key.
+  while board.cards.any((_, card) => card.key == key) {
+    invariant is_after(key, above) and if below is some(high) { key < high }
+
+    key = between(key, below, device)
+  }
+
+  key
 }
 
 fn last_key(board: Board, column: Str) -> SortKey? {
@@ -45,17 +53,19 @@ fn last_key(board: Board, column: Str) -> SortKey? {
   last
 }
 
-// Returns the first key after `start` in any column.
-fn next_key(board: Board, start: SortKey?) -> SortKey? {
+// Returns the column's first key after `start`.
+fn next_key(board: Board, column: Str, start: SortKey?) -> SortKey? {
   claim if result is some(next) { is_after(next, start) }
   claim every _, card in board.cards {
-    if is_after(card.key, start) { result is some(next) and next <= card.key }
+    if is_after(card.key, start) and board.shown_in(card) == column {
+      result is some(next) and next <= card.key
+    }
   }
 
   var next: SortKey? = none
   for _, card in board.cards {
     if next is some(best) and best <= card.key { continue }
-    if is_after(card.key, start) { next = card.key }
+    if is_after(card.key, start) and board.shown_in(card) == column { next = card.key }
   }
 
   next

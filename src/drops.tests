@@ -29,7 +29,17 @@ test "a card fits between two that fell back from different columns" {
   drop_card(edit board, "b", "right", :bottom, 2s)
   board.delete_column("left")
   board.delete_column("right")
-  drop_card(edit board, "c", fallback, :after("b"), 3s)
+  drop_card(edit board, "c", fallback, :after("a"), 3s)
   drop_card(edit board, "d", fallback, :bottom, 4s)
-  expect board.view()[0].cards == ["b", "c", "a", "d"]
+  expect board.view()[0].cards == ["a", "c", "b", "d"]
+}
+
+test "a crowded column doesn't lengthen another's keys" {
+  var board = with_columns(["busy", "quiet"])
+  for second in 0..30 {
+    drop_card(edit board, "card{second}", "busy", :top, second * 1s)
+  }
+
+  drop_card(edit board, "a", "quiet", :top, 1m)
+  expect board.cards["card29"].key.size > 6 and board.cards["a"].key.size == 2
 }

@@ -16,7 +16,7 @@ data Options {
   seed: Int = 1,             // the same seed gives the same run
   loss: LossPercent = 20,    // how many packets in a hundred are lost
   max_delay: Delay = 500ms,  // the longest that a packet takes
-  max_key: KeySize = 12,     // keys are shortened when one is longer than this
+  max_key: KeySize = 8,      // keys are shortened when one is longer than this
   command: Command,
 }
 

@@ -21,8 +21,8 @@ test "a show step prints the screens while they differ, and they agree at the en
                   docs    k.r1       4
                   ship    u          1
         done
-        unsorted  build   .g1        3  from deleted column review
-        Keys: longest 4, mean 2.0, shortened 1 time
+        unsorted  build   k.n1       4  from deleted column review
+        Keys: longest 4, mean 2.2, shortened 1 time
         Lost moves:
           test: ann's move to done at 4.002s lost to bob's move to todo at 4.003s
 

@@ -45,7 +45,7 @@ test "a report has keys, their lengths, fallen cards and both kinds of lost move
     office, ann, bob
       COLUMN    CARD  KEY   LENGTH
       todo      a     i          1
-      unsorted  c     i.s1       4  from deleted column done
+      unsorted  c     q.x1       4  from deleted column done
       Keys: longest 4, mean 2.5, shortened 1 time
       Lost moves:
         a: ann's move to done at 5ms lost to bob's move to todo at 8ms
