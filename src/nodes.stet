@@ -22,8 +22,15 @@ pub data Config {
   max_key_size: Int,  // a longer key makes the designated node shorten them all
 } where device < device_count
 
-// All that survives a crash, which is the start of the node's journal.
-pub type Disk = List<Frozen<Change>>
+// All that survives a crash. Replaying a shortening touches every card, so a new checkpoint is
+// saved after each one.
+pub type Disk { checkpoint: Replica, later: List<Frozen<Change>> }
+
+pub fn Disk.new(config: Config) -> Disk {
+  Disk { checkpoint: Replica(config.device, config.device_count), later: [] }
+}
+
+spec fn saved_journal(disk: Disk) -> [Frozen<Change>] { disk.checkpoint.journal + disk.later }
 
 pub type Node {
   config: Config,
@@ -31,27 +38,35 @@ pub type Node {
   pub readonly disk: Disk,
   last_asked: Size,
 }
-  claim @disk.is_prefix_of(@replica.journal)
+  claim saved_journal(@disk).is_prefix_of(@replica.journal)
 
-// Starts a node from what it had saved, which is nothing the first time.
-pub fn Node.start(config: Config, disk: Disk) -> Node {
-  var replica = Replica(config.device, config.device_count)
-  for change in disk { replica.receive(change) }
-  if replica.journal.size != disk.size { panic("a saved journal is in an order that applies") }
-  Node { config, disk: replica.journal, replica, last_asked: config.device }
+// Starts a node from what it had saved.
+pub fn Node.start(config: Config, take disk: Disk) -> Node {
+  claim result.replica.journal == saved_journal(old disk)
+
+  var replica = disk.checkpoint
+  for at, change in disk.later {
+    invariant replica.journal == disk.checkpoint.journal + disk.later[..at]
+
+    if not replica.receive(change) { panic("a saved journal is in an order that applies") }
+  }
+
+  Node { config, replica, disk, last_asked: config.device }
 }
 
 // Takes an action on this device's screen, or fails with a Refusal.
 pub fn Node.act(edit self, action: Action, now: Duration) -> List<Packet> {
   // The change is on disk before anyone sees it, along with all that it depends on. Otherwise a
   // crash could lose it, and the next change would be given its number.
-  claim if succeeds { @disk == @replica.journal }
+  claim if succeeds { saved_journal(@disk) == @replica.journal }
 
   @replica.act(action, now)
   @save()
   var packets = List<Packet>()
   for peer in 0..@config.device_count {
-    if peer != @config.device { packets.push(@packet(peer, :changes(@disk.last_items(1)))) }
+    if peer != @config.device {
+      packets.push(@packet(peer, :changes(@replica.journal.last_items(1))))
+    }
   }
 
   packets
@@ -102,9 +117,14 @@ fn Config.peer_after(self, peer: Size) -> Size {
 }
 
 fn Node.save(edit self) {
-  claim @disk == @replica.journal
+  claim saved_journal(@disk) == @replica.journal
 
-  @disk.extend(@replica.journal[@disk.size..])
+  if @disk.checkpoint.board.translations.size < @replica.board.translations.size {
+    @disk = Disk { checkpoint: @replica, later: [] }
+  } else {
+    saved = @disk.checkpoint.journal.size + @disk.later.size
+    @disk.later.extend(@replica.journal[saved..])
+  }
 }
 
 fn Node.packet(self, to: Size, take message: Message) -> Packet {

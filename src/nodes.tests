@@ -1,7 +1,8 @@
 import ./helpers { add, outline }
 
 fn new_node(device: Size, max_key_size: Size = 12) -> Node {
-  Node.start(Config { device, device_count: 3, max_key_size }, [])
+  config = Config { device, device_count: 3, max_key_size }
+  Node.start(config, Disk(config))
 }
 
 fn Node.after_crash(self) -> Node { Node.start(@config, @disk) }
@@ -48,4 +49,13 @@ test "only the designated node shortens keys, and only when one is over the limi
   expect node.replica.board.cards["a"].key.size == 2
   for second in 1..=3 { _ = node.tick(second * 1s) }
   expect node.replica.board.translations.size == if device == 0 and limit < 2 { 1 } else { 0 }
+}
+
+test "a restart replays only what came after the last shortening" {
+  var office = new_node(0)
+  for action in [add("a", "unsorted"), :shorten, add("b", "unsorted")] {
+    _ = office.act(action, 0s)
+  }
+
+  expect office.disk.later.size == 1 and office.after_crash().replica == office.replica
 }

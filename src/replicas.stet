@@ -84,11 +84,16 @@ fn Replica.move_for(self, drop: Drop) -> Move {
   Move { card: drop.card, column: drop.column, key, epoch: @board.translations.size }
 }
 
-// Applies a change that a device of this board made, unless it's a repeat or has overtaken one that
-// it depends on. Nothing is lost by ignoring that, since `changes_since` will give it again.
-pub fn Replica.receive(edit self, change: Frozen<Change>) {
+// Applies a change that a device of this board made. Returns false if it's a repeat, or has
+// overtaken one that it depends on. Nothing is lost by ignoring that, since `changes_since` will
+// give it again.
+pub fn Replica.receive(edit self, change: Frozen<Change>) -> ignorable Bool {
+  claim @journal == if result { old @journal + [change] } else { old @journal }
+
   is_next = change.stamp.number == @version[change.stamp.device]
-  if is_next and includes(@version, change.seen) { @apply(change) }
+  if not is_next or not includes(@version, change.seen) { return false }
+  @apply(change)
+  true
 }
 
 fn Replica.apply(edit self, take change: Frozen<Change>) {

@@ -31,7 +31,7 @@ pub type Simulation {
 pub fn Simulation.new(names: [Text], settings: Settings) -> Simulation {
   devices = List.filled_by(names.size, device => {
     config = Config { device, device_count: names.size, max_key_size: settings.max_key_size }
-    Device { name: names[device], config, state: :running(Node.start(config, [])) }
+    Device { name: names[device], config, state: :running(Node.start(config, Disk(config))) }
   })
 
   Simulation { devices, network: Network(settings.conditions, random.stream(settings.seed, 0)) }
