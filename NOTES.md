@@ -20,3 +20,22 @@ SPEC.md is a brief, so these are decisions that the owner may want to change.
 6. A move never just vanishes: it stands, is replaced by someone who saw it, or is reported as lost.
    That holds even if my device crashes.
 7. A card goes exactly where I drop it, and no other card moves.
+
+## Other rules
+- A move is lost if it no longer stands, and nobody who saw it there moved or deleted the card. It's
+  listed for good, against the card's next move, or its deletion if there's none.
+- A move always beats the one that its device was showing, even if its clock is behind. It then
+  takes that move's time.
+- A move is to a position and not to a neighbor, so it stays put if the neighbor is moved meanwhile.
+- Cards that different devices drop in the same gap are ordered by their keys, and may interleave.
+- Columns are shown from the oldest to the newest, and then the fallback. They can't be reordered.
+- Cards can be dragged into the fallback, within it and out of it. Those that fell there from one
+  column keep their order, and may interleave with another's.
+- The designated node looks for overgrown keys once a second. A key that's no longer than a fresh one
+  would be isn't overgrown, whatever `--max-key` says.
+- A crash loses what a device has heard from others in the last second, until it asks again.
+- Restarting a device that's running counts as a crash.
+- A packet needs both of its ends to be online when it leaves and when it arrives. The count of lost
+  packets has only those that `--loss` drops.
+- An action takes 1 ms, and `sync` runs at least to the next whole second.
+- A script stops at an action that its device's screen doesn't allow, or on a crashed device.
