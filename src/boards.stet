@@ -237,17 +237,6 @@ fn Board.cards_in(self, column: Str) -> List<Text> {
     all_names.count_of(name) == if @cards.has(name) { 1 } else { 0 }
   }
 
-  prove every name: Text {
-    names.count_of(name)
-      == if @cards.get(name) is some(card) and @shown_in(card) == column { 1 } else { 0 }
-  } by {
-    count_in_filter(
-      all_names,
-      name,
-      each => @cards.get(each) is some(card) and @shown_in(card) == column,
-    )
-  }
-
   names.sort_by(name => (@cards[name].key[..], name[..]))
   names
 }

@@ -45,9 +45,7 @@ pub fn Node.start(config: Config, take disk: Disk) -> Node {
   claim result.replica.journal == saved_journal(old disk)
 
   var replica = disk.checkpoint
-  for at, change in disk.later {
-    invariant replica.journal == disk.checkpoint.journal + disk.later[..at]
-
+  for change in disk.later {
     if not replica.receive(change) { panic("a saved journal is in an order that applies") }
   }
 

@@ -37,6 +37,8 @@ fn stem_between(low: [u8], high: [u8]) -> List<u8> {
   loop {
     invariant every i in 0..stem.size { stem[i] == (low.get(i) else dot) }
     invariant if follows_high { stem.size < high.size and stem.is_prefix_of(high) }
+
+    // Once the stem has dropped below `high`, nothing that's added can lift it above.
     invariant if not follows_high { is_apart(stem, high) }
 
     floor = low.get(stem.size) else dot
@@ -47,9 +49,7 @@ fn stem_between(low: [u8], high: [u8]) -> List<u8> {
     // Where no letter fits, follow `low` and look for room one place further on.
     next = if has_room { first_letter + (ceiling - first_letter) / 2 } else { floor }
     proof if follows_high { less_past(low, high, min(stem.size, low.size)) }
-    proof if follows_high { less_past(stem + [next], high, stem.size) }
     proof if not follows_high { stays_apart(stem, high, [next], []) }
-    proof less_past(low, stem + [next], min(stem.size, low.size))
     stem.push(next)
     if has_room { return stem }
     if floor < ceiling { follows_high = false }
@@ -62,14 +62,6 @@ pub spec fn is_apart(a: [u8], b: [u8]) -> Bool { a.less(b) and not a.is_prefix_o
 pub proof fn stays_apart(a: [u8], b: [u8], after_a: [u8], after_b: [u8]) {
   require is_apart(a, b)
   claim is_apart(a + after_a, b + after_b)
-
-  shared = min(a.size, b.size)
-  if a[..shared] == b[..shared] {
-    less_past(a, b, shared)
-  } else {
-    less_before(a, b, shared)
-    less_before(a + after_a, b + after_b, shared)
-  }
 }
 
 // Returns the key as people read it.

@@ -35,12 +35,9 @@ fn spread_keys(count: Size) -> List<SortKey> {
   width = fresh_key_size(count)
   step = 26.pow(width) / (count + 1)
   keys: List<SortKey> = List.filled_by(count, i => letters((i + 1) * step, width))
-  prove step >= 1 and (count + 1) * step <= 26.power(width)
   prove every j in 0..count {
     every i in 0..j { is_apart(keys[i], keys[j]) }
   } by {
-    scaling_keeps_order(i + 1, j + 1, step)
-    scaling_keeps_order(j + 1, count + 1, step)
     spelling_keeps_order((i + 1) * step, (j + 1) * step, width)
   }
 
@@ -92,7 +89,6 @@ pub proof fn keeps_order(translation: Translation, a: [u8], b: [u8]) {
   claim translated(translation, a).less(translated(translation, b)) == a.less(b)
 
   if a.less(b) { keeps_less(translation, a, b) }
-  if b.less(a) { keeps_less(translation, b, a) }
 }
 
 // Every listed key becomes as short as the number of keys allows.

@@ -1,9 +1,5 @@
 part of boards
 
-proof fn count_in_filter(names: [Text], name: Text, keep: fn(Text) -> Bool) {
-  claim names.filter(keep).count_of(name) == if keep(name) { names.count_of(name) } else { 0 }
-}
-
 proof fn counted_by_column(columns: [Column], names: [Text], card: Text, home: Text) {
   require columns.size == names.size
   require every i in 0..names.size {

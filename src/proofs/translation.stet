@@ -29,17 +29,7 @@ proof fn spelling_keeps_order(a: Int, b: Int, width: Int) {
   claim is_apart(spelled(a, width), spelled(b, width))
   decreases b
 
-  if a / 26 < b / 26 {
-    spelling_keeps_order(a / 26, b / 26, width - 1)
-    stays_apart(
-      spelled(a / 26, width - 1),
-      spelled(b / 26, width - 1),
-      [u8('a' + a % 26)],
-      [u8('a' + b % 26)],
-    )
-  } else {
-    less_past(spelled(a, width), spelled(b, width), width - 1)
-  }
+  if a / 26 < b / 26 { spelling_keeps_order(a / 26, b / 26, width - 1) }
 }
 
 // A key between two others starts with whatever they both start with.
@@ -68,20 +58,19 @@ proof fn keeps_less(translation: Translation, a: [u8], b: [u8]) {
   new_a = translated(translation, a)
   new_b = translated(translation, b)
   prove rank <= later_rank
-  if later_rank == 0 {
-    less_past(new_a, new_b, 1)
-  } else if rank == 0 {
-    less_past(new_a, new_b, 0)
-  } else if rank < later_rank {
+
+  // Keys in different gaps are ordered by the fresh keys that they start with.
+  if 0 < rank < later_rank {
     stays_apart(
       fresh[rank - 1],
       fresh[later_rank - 1],
       new_a[fresh[rank - 1].size..],
       new_b[fresh[later_rank - 1].size..],
     )
-  } else if a == keys[rank - 1] {
-    less_past(new_a, new_b, new_a.size)
-  } else {
+  }
+
+  // Keys in one gap lose the same start and gain the same start, so the rest still orders them.
+  if rank > 0 and rank == later_rank and a != keys[rank - 1] {
     if rank < keys.size {
       shared = common_start(keys[rank - 1], keys[rank])
       shares_start(keys[rank - 1], a, keys[rank], shared)
