@@ -59,8 +59,8 @@ Journals and translations are never thrown away, so memory grows with a run. A d
 
 ## What's proved
 - A board's list of columns has each of its live cards exactly once, in key order. A card whose
-  column was deleted is in the fallback column. A move never takes its card off the board or moves
-  another, and a deleted card is never on it.
+  column was deleted is in the fallback column. A card leaves the board only by being deleted, and
+  then never comes back. A move of one card doesn't move another.
 - Shortening keeps the order of any two keys, even ones that the designated node never saw. It adds
   or removes no card, and moves none to another column.
 - Every card's key has been through each shortening since the one that its move names, whether the

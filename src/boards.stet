@@ -49,6 +49,13 @@ pub type Board {
   // What's deleted never comes back.
   claim every name in @deleted_cards { not @cards.has(name) }
   claim every name in @deleted_columns { not @columns.has(name) }
+  claim every method {
+    @deleted_cards.has_all(old @deleted_cards) and @deleted_columns.has_all(old @deleted_columns)
+  }
+  // A card only leaves the board by being deleted.
+  claim every method {
+    every name, _ in old @cards { @cards.has(name) or @deleted_cards.has(name) }
+  }
 
 pub fn Board.new() -> Board { Board {} }
 
