@@ -25,7 +25,8 @@ SPEC.md is a brief, so these are decisions that the owner may want to change.
 - A move is lost if it no longer stands, and nobody who saw it there moved or deleted the card. It's
   listed for good, against the card's next move, or its deletion if there's none.
 - A move always beats the one that its device was showing, even if its clock is behind. It then
-  takes that move's time.
+  takes that move's time. Of two moves with one time, the one at the end of the longer chain of such
+  moves wins, and only if those are equal, the device that's listed later.
 - A move is to a position and not to a neighbor, so it stays put if the neighbor is moved meanwhile.
 - Cards that different devices drop in the same gap are ordered by their keys, and may interleave.
 - Columns are shown from the oldest to the newest, and then the fallback. They can't be reordered.

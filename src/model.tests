@@ -1,15 +1,23 @@
 // Checks replicas against a model that has no keys, stamps or translations. It only knows what
-// people did, in what order, and what each screen has shown.
+// people did, what their clocks said, and what each screen has shown.
 import random
 import ./actions { Action, Drop }
-import ./boards { Column }
+import ./boards { Column, Stamp }
 import ./conflicts { lost_moves }
 import ./helpers { any_action, catch_up }
-import ./replicas { Replica }
+import ./replicas { Replica, Version }
 
-// An action that a device took. Its id is its place in the model's list, so a later one's is
-// greater.
-data Deed { id: Int, device: Size, number: Size, action: Action, saw: Int? }
+// An action that a device took. Its id is its place in the model's list.
+data Deed {
+  id: Int,
+  device: Size,
+  number: Size,
+  action: Action,
+  time: Duration,  // by its clock, unless the drop that it saw is later
+  chain: Int,      // how many drops of its card led up to it at that same time
+  saw: Int?,       // the drop that had put its card where its screen showed it
+  knew: Version,   // all that its device had heard of
+}
 
 type Model {
   deeds: List<Deed> = [],
@@ -20,15 +28,29 @@ fn Deed.drop(self) -> Drop? {
   if @action is :add_card(drop) | :move_card(drop) { drop } else { none }
 }
 
+fn Deed.is_in(self, version: Version) -> Bool { @number < version[@device] }
+
+// How a report tells which deed it means.
+data Reported { device: Size, number: Size, time: Duration }
+
+fn Deed.reported(self) -> Reported { Reported { device: @device, number: @number, time: @time } }
+
+fn reported(stamp: Stamp) -> Reported {
+  Reported { device: stamp.device, number: stamp.number, time: stamp.time }
+}
+
+// Returns the deeds that a replica has heard of, from the earliest to the latest.
 fn Model.known_to(self, replica: Replica) -> List<Deed> {
-  @deeds.filter(deed => deed.number < replica.version[deed.device])
+  var known = @deeds.filter(deed => deed.is_in(replica.version))
+  known.sort_by(deed => (deed.time, deed.chain, deed.device, deed.number))
+  known
 }
 
 // The latest drop of each card that hasn't been deleted.
-fn standing(known: [Deed]) -> Map<Text, Deed> {
-  var drops = Map<Text, Deed>()
+fn standing(known: [Deed]) -> Map<Text, Int> {
+  var drops = Map<Text, Int>()
   for deed in known {
-    if deed.drop() is some(drop) { drops[drop.card] = deed }
+    if deed.drop() is some(drop) { drops[drop.card] = deed.id }
   }
 
   for deed in known {
@@ -46,11 +68,27 @@ fn Model.act(edit self, edit replica: Replica, action: Action, now: Duration) {
     else => none
   }
 
-  saw = if card is some(name) { standing(@known_to(replica)).get(name)?.id } else { none }
-  number = replica.version[replica.device]
+  saw: Int? = if card is some(name) { standing(@known_to(replica)).get(name) } else { none }
+  (time, chain) = if saw is some(id) and @deeds[id].time >= now {
+    (@deeds[id].time, @deeds[id].chain + 1)
+  } else {
+    (now, 0)
+  }
+
+  (device, knew) = (replica.device, copy replica.version)
   before = replica.board.view()
   replica.act(action, now) catch _ { return }
-  @deeds.push(Deed { id: @deeds.size, device: replica.device, number, action, saw })
+  @deeds.push(Deed {
+    id: @deeds.size,
+    device,
+    number: knew[device],
+    action,
+    time,
+    chain,
+    saw,
+    knew,
+  })
+
   if action is :add_card(drop) | :move_card(drop) {
     expect replica.board.view() == after_drop(before, drop)
   }
@@ -77,32 +115,69 @@ fn after_drop(take columns: List<Column>, drop: Drop) -> List<Column> {
 
 fn Model.check(edit self, replica: Replica) {
   known = @known_to(replica)
+  check_columns(replica, known)
+  @check_cards(replica, known)
+  check_lost_moves(replica, known)
+}
+
+fn check_columns(replica: Replica, known: [Deed]) {
+  var names = List<Text>()
+  for deed in known {
+    :add_column(name) = deed.action else continue
+    if not known.any(other => other.action == :delete_column(name)) { names.push_unique(name) }
+  }
+
+  expect replica.board.view().map(column => column.name) == names + ["unsorted"]
+}
+
+fn Model.check_cards(edit self, replica: Replica, known: [Deed]) {
   drops = standing(known)
   view = replica.board.view()
   expect view.flat_map(column => column.cards).sorted() == drops.keys().sorted()
   for column in view {
     for at, card in column.cards {
-      drop = drops[card].drop() else panic("only drops stand")
+      drop = @deeds[drops[card]].drop() else panic("only drops stand")
       is_deleted = known.any(deed => deed.action == :delete_column(drop.column))
       expect column.name == if is_deleted { "unsorted" } else { drop.column[..] }
 
       // No screen ever has two drops the other way round, however late either arrives.
       for above in column.cards[..at] {
-        expect not @shown_above.has((drops[card].id, drops[above].id))
-        @shown_above.add((drops[above].id, drops[card].id))
+        expect not @shown_above.has((drops[card], drops[above]))
+        @shown_above.add((drops[above], drops[card]))
       }
     }
   }
 
   expect Set.of(replica.board.cards.map((_, card) => card.key)).size == drops.size
 
-  seen = Set.of(known.filter_map(deed => deed.saw))
-  lost = known.filter(deed => {
-    deed.drop() is some(drop) and drops.get(drop.card)?.id != deed.id and not seen.has(deed.id)
-  })
+  // Whatever the clocks say, a card never goes back to where someone took it from.
+  for deed in known {
+    if deed.drop() is some(drop) and drops.get(drop.card) is some(id) {
+      expect not @deeds[id].is_in(deed.knew)
+    }
+  }
+}
 
-  expect lost_moves(replica.journal).map(each => (each.stamp.device, each.stamp.number))
-    == lost.map(deed => (deed.device, deed.number))
+fn check_lost_moves(replica: Replica, known: [Deed]) {
+  drops = standing(known)
+  seen = Set.of(known.filter_map(deed => deed.saw))
+  var expected = List<(Text, Text, Reported, Reported)>()
+  for at, deed in known {
+    drop = deed.drop() else continue
+    if drops.get(drop.card) == deed.id or seen.has(deed.id) { continue }
+    winner = known[at + 1..].first_where(later => later.drop()?.card == drop.card)
+      else known.first_where(other => other.action == :delete_card(drop.card))
+      else panic("a drop stands unless there's a later one or a deletion")
+
+    // Nobody is said to have beaten a move that they had heard of.
+    expect not deed.is_in(winner.knew)
+
+    expected.push((drop.card, drop.column, deed.reported(), winner.reported()))
+  }
+
+  expect lost_moves(replica.journal).map(lost => {
+    (lost.move.card, lost.move.column, reported(lost.stamp), reported(lost.winner.stamp))
+  }) == expected
 }
 
 // Passes on some of the changes that one replica lacks, with gaps, repeats and in any order.
@@ -123,7 +198,19 @@ fn expect_agreement(edit replicas: List<Replica>) {
   }
 }
 
-test "every screen agrees with the model after every step" (seed: u64) {
+type Clocks = right | stopped | jumping | skewed
+
+fn Clocks.read(self, edit rng: random.Rng, device: Size, step: Int) -> Duration {
+  match self {
+    :right => step * 1s
+    :stopped => 0s
+    :jumping => rng.between(-2, 2) * 1s
+    :skewed => step * 1s + [0s, 1_000_000h, -30s][device % 3]
+  }
+}
+
+test "every screen agrees with the model after every step, whatever the clocks say" (seed: u64) {
+  clocks = each(Clocks.all)
   var rng = random.new(seed), model = Model {}
   var replicas = List.filled_by(3, device => Replica(device, 3))
   gossip_chance = 0.1 + 0.5 * rng.float()
@@ -133,7 +220,7 @@ test "every screen agrees with the model after every step" (seed: u64) {
       gossip(edit rng, edit replicas, device)
     } else {
       action = any_action(edit rng, replicas[device])
-      model.act(edit replicas[device], action, step * 1s)
+      model.act(edit replicas[device], action, clocks.read(edit rng, device, step))
     }
 
     model.check(replicas[device])
