@@ -31,10 +31,10 @@ pub fn three_replicas() -> (Replica, Replica, Replica) {
 }
 
 // Uses few names, so that devices often compete for a card or a gap. Many of these are refused.
-pub fn any_action(edit rng: random.Rng, replica: Replica) -> Action {
+pub fn any_action(edit rng: random.Rng, replica: Replica, card_names: Size = 9) -> Action {
   view = replica.board.view()
   column = view[rng.below(view.size)]
-  card = "card{rng.below(9)}"
+  card = "card{rng.below(card_names)}"
   spot: Spot = match rng.choice(column.cards) {
     some(above) if rng.chance(0.5) => :after(above)
     else => if rng.chance(0.5) { :top } else { :bottom }

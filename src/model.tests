@@ -4,7 +4,7 @@ import random
 import ./actions { Action, Drop }
 import ./boards { Column, Stamp }
 import ./conflicts { lost_moves }
-import ./helpers { any_action, catch_up }
+import ./helpers { add, any_action, catch_up }
 import ./replicas { Replica, Version }
 
 // An action that a device took. Its id is its place in the model's list.
@@ -209,25 +209,86 @@ fn Clocks.read(self, edit rng: random.Rng, device: Size, step: Int) -> Duration 
   }
 }
 
-test "every screen agrees with the model after every step, whatever the clocks say" (seed: u64) {
-  clocks = each(Clocks.all)
-  var rng = random.new(seed), model = Model {}
-  var replicas = List.filled_by(3, device => Replica(device, 3))
+// Has random replicas act and gossip, and checks the screen after each step.
+fn Model.run(edit self, edit replicas: List<Replica>, seed: u64, clocks: Clocks, card_names: Size) {
+  var rng = random.new(seed)
   gossip_chance = 0.1 + 0.5 * rng.float()
   for step in 0..120 {
-    device = rng.below(3)
+    at = rng.below(replicas.size)
     if rng.chance(gossip_chance) {
-      gossip(edit rng, edit replicas, device)
+      gossip(edit rng, edit replicas, at)
     } else {
-      action = any_action(edit rng, replicas[device])
-      model.act(edit replicas[device], action, clocks.read(edit rng, device, step))
+      action = any_action(edit rng, replicas[at], card_names)
+      @act(edit replicas[at], action, clocks.read(edit rng, at, step))
     }
 
-    model.check(replicas[device])
+    @check(replicas[at])
+  }
+
+  expect_agreement(edit replicas)
+  @check(replicas[0])
+}
+
+test "every screen agrees with the model after every step, whatever the clocks say" (seed: u64) {
+  var model = Model {}, replicas = List.filled_by(3, device => Replica(device, 3))
+  model.run(edit replicas, seed, each(Clocks.all), card_names: 9)
+}
+
+// Some of these numbers start or end with others, and so do the keys that they make.
+const similar_devices: List<Size> = [0, 1, 10, 11, 12, 110]
+
+// Those devices, all showing so many cards in the column todo.
+fn Model.similar_replicas(edit self, card_count: Size) -> List<Replica> {
+  var replicas = similar_devices.map(device => Replica(device, 111))
+  @act(edit replicas[0], :add_column("todo"), 0s)
+  for number in 0..card_count { @act(edit replicas[0], add("card{number}", "todo"), 0s) }
+  expect_agreement(edit replicas)
+  replicas
+}
+
+// Fresh keys get a second letter at 26 cards, so runs cross that line.
+test "the model holds with long device numbers, and fresh keys of one or two letters" (seed: u64) {
+  var model = Model {}
+  var replicas = model.similar_replicas(each(24, 30))
+  model.run(edit replicas, seed, Clocks.all[Int(seed % 4)], card_names: 34)
+}
+
+// A translation cuts off what a gap's ends share, which here is part of a device's number.
+test "similar devices drop cards in one gap, and any of those miss a shortening" {
+  var model = Model {}
+  var replicas = model.similar_replicas(each(2, 26))
+  for at in 1..replicas.size {
+    model.act(edit replicas[at], add("early{at}", "todo", :after("card0")), 1s)
+  }
+
+  // A device that never hears of the shortening shows the model the order under the old keys.
+  var witness = copy replicas[1]
+  for replica in replicas { catch_up(edit witness, replica) }
+  model.check(witness)
+  expect witness.board.view()[0].cards[..7]
+    == ["card0", "early1", "early2", "early3", "early5", "early4", "card1"]
+
+  for at in 1..replicas.size {
+    if each(false, true) { catch_up(edit replicas[0], copy replicas[at]) }
+  }
+
+  // Each uses the gap below its own card under the new keys, before it hears of the late cards.
+  model.act(edit replicas[0], :shorten, 2s)
+  for at in 1..replicas.size {
+    catch_up(edit replicas[at], copy replicas[0])
+    model.act(edit replicas[at], add("late{at}", "todo", :after("early{at}")), 3s)
+    model.check(replicas[at])
   }
 
   expect_agreement(edit replicas)
   model.check(replicas[0])
+
+  // There's still room in each of those gaps.
+  for above in copy replicas[1].board.view()[0].cards[..11] {
+    model.act(edit replicas[1], add("below-{above}", "todo", :after(above)), 4s)
+  }
+
+  model.check(replicas[1])
 }
 
 test "replicas agree in the end, whatever their clocks say" (seed: u64) {

@@ -38,6 +38,25 @@ test "a change waits for those that it depends on, and is applied once" {
   expect outline(bob) == "todo[a c b] done[] unsorted[]" and bob.journal == ann.journal
 }
 
+test "an offline move keeps its place while fresh keys grow to three letters and shrink again" {
+  var (office, ann, _) = three_replicas()
+  ann.act(move("c", "todo", :after("a")), 1s)
+  for number in 0..700 { office.act(add("card{number}", "done"), 2s) }
+  office.act(:shorten, 3s)
+  expect office.board.cards["a"].key.size == 3
+
+  var early = copy office
+  catch_up(edit early, ann)
+  expect outline(early).starts_with("todo[a c b] done[card0 card1 ")
+
+  for number in 0..700 { office.act(:delete_card("card{number}"), 4s) }
+  office.act(:shorten, 5s)
+  expect office.board.cards["a"].key.size == 1
+
+  catch_up(edit office, ann)
+  expect outline(office) == "todo[a c b] done[] unsorted[]"
+}
+
 test "an action that makes no sense on this screen is refused" {
   var (_, ann, _) = three_replicas()
   ann.act(:delete_card("c"), 1s)
