@@ -65,8 +65,9 @@ Journals and translations are never thrown away, so memory grows with a run. A d
   or removes no card, and moves none to another column.
 - Every card's key has been through each shortening since the one that its move names, whether the
   move came early or late. So two cards' keys are in the order that they had under all earlier keys.
-- The key that's chosen for a drop sorts at that spot in its column, and no other card on that screen
-  has it. A drop that isn't refused puts the card in that column, whatever the clocks say.
+- A drop is accepted whenever its card and its spot are on the screen, or its card's name is new. The
+  card is then at that spot, whatever the clocks say. No other card moves, or has its key. The move
+  that goes in the journal has that key, and names the shortening that the key was made under.
 - When a node takes an action, its whole journal is saved before it has anything to send, and a
   restart gets back the journal that was saved.
 
@@ -75,7 +76,6 @@ Generated runs compare every screen with a plain model that has no keys, and oth
 delays and crashes. They and the examples check:
 - that devices catch up, and then have the same board and the same lost moves
 - which move wins, and which are reported as lost
-- that a move carries the key that was chosen for it and names the right shortening
 - that keys made on different devices never collide, and that no overgrown key is left
 - reading scripts, and printing the report
 

@@ -5,19 +5,24 @@ import ./sort_keys { SortKey, between }
 // Where in a column a card is dropped.
 pub type Spot = top | bottom | after(Text)
 
-// Returns a key between those of the spot's neighbors.
-pub fn key_for_drop(board: Board, column: Str, spot: Spot, device: Size) -> SortKey {
-  require if spot is :after(name) { board.cards.has(name) }
-  claim every _, card in board.cards {
+// Whether a key sorts at this spot, among the cards that the board shows in the column.
+pub spec fn is_at_spot(board: Board, column: Str, spot: Spot, key: SortKey) -> Bool {
+  every _, card in board.cards {
     if board.shown_in(card) == column {
       match spot {
-        :top => result < card.key
-        :bottom => card.key < result
-        :after(name) => (card.key < result) == (card.key <= board.cards[name].key)
+        :top => key < card.key
+        :bottom => card.key < key
+        :after(name) =>
+          board.cards.get(name) is some(above) and (card.key < key) == (card.key <= above.key)
       }
     }
   }
+}
 
+// Returns a key between those of the spot's neighbors.
+pub fn key_for_drop(board: Board, column: Str, spot: Spot, device: Size) -> SortKey {
+  require if spot is :after(name) { board.cards.has(name) }
+  claim is_at_spot(board, column, spot, result)
   claim every _, card in board.cards { card.key != result }
 
   above: SortKey? = match spot {

@@ -4,7 +4,7 @@
 // before its column, or before the translations that its key was made under.
 import ./actions { Action, Drop, designated }
 import ./boards { Board, Move, Stamp }
-import ./drops { key_for_drop }
+import ./drops { is_at_spot, key_for_drop }
 import ./translation { Translation }
 
 // For each device, how many of its changes have been applied.
@@ -42,9 +42,58 @@ pub fn Replica.act(edit self, action: Action, now: Duration) {
   claim if fails { identical(self, old self) }
   claim if action is :shorten and old @device != designated { fails }
 
-  // A drop takes effect on its own screen, however wrong anyone's clock is.
+  // A card on this screen, or one with a new name, can be dropped at any spot on it.
+  claim if action is :move_card(drop) {
+    succeeds == ((old @board.cards).has(drop.card) and is_on_screen(old @board, drop))
+  }
+
+  claim if action is :add_card(drop) {
+    succeeds == (is_new(old @board, drop.card) and is_on_screen(old @board, drop))
+  }
+
+  // A drop takes effect on its own screen, however wrong anyone's clock is. The card is at its
+  // spot, and its move carries that key and names the shortening that the key was made under.
   claim if succeeds and action is :add_card(drop) | :move_card(drop) {
-    @board.cards.get(drop.card) is some(card) and @board.shown_in(card) == drop.column
+    @board.cards.get(drop.card) is some(card)
+      and @board.shown_in(card) == drop.column
+      and is_at_spot(old @board, drop.column, drop.spot, card.key)
+      and card.move.key == card.key
+      and card.move.epoch == @board.translations.size
+  }
+
+  // No other card moves, or has the dropped card's key.
+  claim if succeeds and action is :add_card(drop) | :move_card(drop) {
+    identical(@board.columns, old @board.columns) and every other: Text {
+      other == drop.card
+        or (@board.cards.get(other) == (old @board.cards).get(other)
+          and @board.cards.get(other)?.key != @board.cards[drop.card].key)
+    }
+  }
+
+  // Shortening adds or removes no card, and changes no card's column or order.
+  claim if succeeds and action is :shorten {
+    identical(@board.columns, old @board.columns)
+      and (every name: Text {
+        @board.cards.get(name)?.move == (old @board.cards).get(name)?.move
+      })
+      and every a, was_a in old @board.cards {
+        every b, was_b in old @board.cards {
+          (@board.cards[a].key < @board.cards[b].key) == (was_a.key < was_b.key)
+        }
+      }
+  }
+
+  // The journal, which is what other devices get, gains one change. For a drop, it's that move.
+  claim if succeeds {
+    @journal.last() is some(change)
+      and @journal == old @journal + [change]
+      and if action is :add_card(drop) | :move_card(drop) {
+        change.effect is :move(move)
+          and move.card == drop.card
+          and move.column == drop.column
+          and move == @board.cards[drop.card].move
+          and change.stamp == @board.cards[drop.card].stamp
+      }
   }
 
   if action.refusal(@board, @device) is some(refusal) { fail refusal }
@@ -56,6 +105,17 @@ pub fn Replica.act(edit self, action: Action, now: Duration) {
 
   stamp = @next_stamp(now, replaces)
   @apply(Frozen.of(Change { stamp, seen: @version, replaces, effect: @effect_of(action) }))
+}
+
+spec fn is_new(board: Board, card: Text) -> Bool {
+  not board.cards.has(card) and not board.deleted_cards.has(card)
+}
+
+spec fn is_on_screen(board: Board, drop: Drop) -> Bool {
+  (drop.column == boards.fallback or board.columns.has(drop.column))
+    and if drop.spot is :after(name) {
+      board.cards.get(name) is some(above) and board.shown_in(above) == drop.column
+    }
 }
 
 fn Replica.next_stamp(self, now: Duration, replaces: Stamp?) -> Stamp {
