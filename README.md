@@ -68,13 +68,16 @@ Journals and translations are never thrown away, so memory grows with a run. A d
 - A drop is accepted whenever its card and its spot are on the screen, or its card's name is new. The
   card is then at that spot, whatever the clocks say. No other card moves, or has its key. The move
   that goes in the journal has that key, and names the shortening that the key was made under.
+- Two devices that have applied the same changes show the same board, in whatever order those came.
+  No change is applied twice. Each card is where its move with the greatest stamp put it, and only a
+  card that somebody deleted is missing.
 - When a node takes an action, its whole journal is saved before it has anything to send, and a
   restart gets back the journal that was saved.
 
 ## What's only tested
 Generated runs compare every screen with a plain model that has no keys, and others add losses,
 delays and crashes. They and the examples check:
-- that devices catch up, and then have the same board and the same lost moves
+- that devices catch up, and then have the same lost moves
 - which move wins, and which are reported as lost
 - that keys made on different devices never collide, and that no overgrown key is left
 - reading scripts, and printing the report

@@ -1,4 +1,5 @@
-// One device's copy of the board. It ends up the same in whatever order the changes arrive.
+// One device's copy of the board. It ends up the same in whatever order the changes arrive, as
+// agreement.stet proves.
 import ./sort_keys { SortKey }
 import ./translation { Translation, keeps_order, translated }
 
@@ -218,12 +219,32 @@ pub fn Board.view(self) -> List<Column> {
   columns
 }
 
+// What's shown doesn't depend on the order in which cards and columns came to the board.
+pub proof fn equal_boards_look_alike(a: Board, b: Board) {
+  require a == b
+  require every name, stamp in a.columns {
+    every other, other_stamp in a.columns { name == other or stamp != other_stamp }
+  }
+
+  claim a.view() == b.view()
+
+  same_column_names(a, b)
+  prove every column: Text { a.cards_in(column) == b.cards_in(column) } by {
+    same_cards_in(a, b, column)
+  }
+}
+
 fn Board.column_names(self) -> List<Text> {
   claim every name: Text {
     result.count_of(name) == if name == fallback or @columns.has(name) { 1 } else { 0 }
   }
 
   claim result.last() == fallback
+  claim every j in 0..result.size - 1 {
+    @columns.has(result[j]) and every i in 0..j {
+      @columns.get(result[i]) is some(earlier) and earlier <= @columns[result[j]]
+    }
+  }
 
   var names = @columns.keys().sorted_by(name => @columns[name])
   names.push(fallback)
@@ -249,7 +270,14 @@ fn Board.cards_in(self, column: Str) -> List<Text> {
 }
 
 spec fn is_in_order(cards: Map<Text, Card>, names: [Text]) -> Bool {
-  (every name in names { cards.has(name) }) and every j in 0..names.size {
-    every i in 0..j { cards[names[i]].key <= cards[names[j]].key }
+  every j in 0..names.size {
+    every i in 0..j { is_above(cards, names[i], names[j]) }
   }
+}
+
+// Cards are shown by their keys. Their names would settle a tie.
+pub spec fn is_above(cards: Map<Text, Card>, upper: Text, lower: Text) -> Bool {
+  cards.get(upper) is some(a)
+    and cards.get(lower) is some(b)
+    and (a.key < b.key or (a.key == b.key and upper < lower))
 }

@@ -3,9 +3,11 @@
 // A change is only applied after all those that its device had seen. So a move never gets here
 // before its column, or before the translations that its key was made under.
 import ./actions { Action, Drop, designated }
-import ./boards { Board, Move, Stamp }
+import ./boards { Board, Move, Stamp, equal_boards_look_alike, fallback }
 import ./drops { is_at_spot, key_for_drop }
 import ./translation { Translation }
+
+part agreement, proofs/replicas
 
 // For each device, how many of its changes have been applied.
 pub type Version = List<Size>
@@ -17,12 +19,13 @@ pub type Effect =
   | delete_card(Text)
   | shorten(Frozen<Translation>)
 
-pub data Change {
-  stamp: Stamp,
-  seen: Version,     // what its device had applied before it
-  replaces: Stamp?,  // the move that had put its card where that device showed it
-  effect: Effect,
+pub type Change {
+  pub readonly stamp: Stamp,
+  pub readonly seen: Version,     // what its device had applied before it
+  pub readonly replaces: Stamp?,  // the move that had put its card where that device showed it
+  pub readonly effect: Effect,
 }
+  claim if @effect is :shorten(_) { @stamp.device == designated }
 
 pub type Replica {
   pub readonly device: Size,
@@ -30,6 +33,18 @@ pub type Replica {
   pub readonly board: Board = Board(),
   pub readonly journal: List<Frozen<Change>> = [],  // in the order that they were applied
 }
+  // Each device's changes are applied once, and in the order that it made them.
+  claim every change in @journal {
+    change.stamp.device < @version.size and change.stamp.number < @version[change.stamp.device]
+  }
+  claim is_in_sequence(@journal)
+  // The board is what these changes make, by rules that don't ask which of them arrived first.
+  claim has_deletions_of(@board, @journal)
+  claim has_latest_moves_of(@board, @journal)
+  claim has_earliest_columns_of(@board, @journal)
+  claim @board.translations == shortenings(@journal)
+  // No change is ever forgotten.
+  claim every method { (old @journal).is_prefix_of(@journal) }
 
 pub fn Replica.new(device: Size, device_count: Size) -> Replica {
   require device < device_count
@@ -112,7 +127,7 @@ spec fn is_new(board: Board, card: Text) -> Bool {
 }
 
 spec fn is_on_screen(board: Board, drop: Drop) -> Bool {
-  (drop.column == boards.fallback or board.columns.has(drop.column))
+  (drop.column == fallback or board.columns.has(drop.column))
     and if drop.spot is :after(name) {
       board.cards.get(name) is some(above) and board.shown_in(above) == drop.column
     }
@@ -157,6 +172,8 @@ pub fn Replica.receive(edit self, change: Frozen<Change>) -> ignorable Bool {
 }
 
 fn Replica.apply(edit self, take change: Frozen<Change>) {
+  proved require @version.get(change.stamp.device) == change.stamp.number
+
   match change.effect {
     :add_column(name) => @board.add_column(name, change.stamp)
     :delete_column(name) => @board.delete_column(name)

@@ -29,3 +29,51 @@ proof fn carrying_keeps_order(translations: [Frozen<Translation>], a: Move, b: M
     )
   }
 }
+
+proof fn same_column_names(a: Board, b: Board) {
+  require a.columns == b.columns
+  require every name, stamp in a.columns {
+    every other, other_stamp in a.columns { name == other or stamp != other_stamp }
+  }
+
+  claim a.column_names() == b.column_names()
+
+  (in_a, in_b) = (a.column_names(), b.column_names())
+  same_counts_give_same_members(in_a, in_b)
+  prove every j in 0..in_a.size {
+    every i in 0..j { in_a[i] != in_a[j] }
+  } by {
+    if in_a[i] == in_a[j] { count_of_repeated(in_a, i, j) }
+  }
+
+  prove every j in 0..in_b.size {
+    every i in 0..j { in_b[i] != in_b[j] }
+  } by {
+    if in_b[i] == in_b[j] { count_of_repeated(in_b, i, j) }
+  }
+
+  prove in_a.strictly_sorted((x, y) => is_left_of(a.columns, x, y))
+  prove in_b.strictly_sorted((x, y) => is_left_of(a.columns, x, y))
+  same_members_sorted(in_a, in_b, (x, y) => is_left_of(a.columns, x, y))
+}
+
+spec fn is_left_of(columns: Map<Text, Stamp>, left: Text, right: Text) -> Bool {
+  columns.get(left) is some(stamp) and if columns.get(right) is some(later) { stamp < later }
+}
+
+proof fn same_cards_in(a: Board, b: Board, column: Text) {
+  require a.cards == b.cards, a.columns == b.columns
+  claim a.cards_in(column) == b.cards_in(column)
+
+  (in_a, in_b) = (a.cards_in(column), b.cards_in(column))
+  same_counts_give_same_members(in_a, in_b)
+  same_members_sorted(in_a, in_b, (x, y) => is_above(a.cards, x, y))
+}
+
+proof fn same_counts_give_same_members(a: [Text], b: [Text]) {
+  require every name: Text { a.count_of(name) == b.count_of(name) }
+  claim (every name in a { b.has(name) }) and every name in b { a.has(name) }
+
+  prove every name in a { a.count_of(name) > 0 and b.count_of(name) > 0 }
+  prove every name in b { a.count_of(name) > 0 and b.count_of(name) > 0 }
+}

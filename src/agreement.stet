@@ -1,0 +1,80 @@
+// What a journal says that its board has to be, and why replicas therefore agree. It's all for
+// proofs, and none of it runs.
+part of replicas
+
+// Devices that have heard of the same changes show the same board, in whatever order they heard.
+pub proof fn same_changes_give_same_board(a: Replica, b: Replica) {
+  require has_heard_all(a.journal, b.journal), has_heard_all(b.journal, a.journal)
+  claim a.board == b.board and a.board.view() == b.board.view()
+
+  stamps_differ(a.journal)
+  same_shortenings(a.journal, b.journal)
+  prove every name: Text {
+    a.board.deleted_cards.has(name) == b.board.deleted_cards.has(name)
+  }
+
+  prove every name: Text {
+    a.board.deleted_columns.has(name) == b.board.deleted_columns.has(name)
+  }
+
+  prove every name: Text { a.board.columns.get(name) == b.board.columns.get(name) }
+  prove every name: Text { a.board.cards.get(name) == b.board.cards.get(name) }
+
+  equal_boards_look_alike(a.board, b.board)
+}
+
+pub spec fn has_heard_all(journal: [Frozen<Change>], changes: [Frozen<Change>]) -> Bool {
+  every change in changes { journal.has(change) }
+}
+
+pub spec fn is_in_sequence(journal: [Frozen<Change>]) -> Bool {
+  every j in 0..journal.size {
+    every i in 0..j {
+      if journal[i].stamp.device == journal[j].stamp.device {
+        journal[i].stamp.number < journal[j].stamp.number
+      }
+    }
+  }
+}
+
+spec fn has_deletions_of(board: Board, journal: [Frozen<Change>]) -> Bool {
+  every name: Text {
+    board.deleted_cards.has(name) == (any change in journal { change.effect == :delete_card(name) })
+      and board.deleted_columns.has(name)
+        == (any change in journal { change.effect == :delete_column(name) })
+  }
+}
+
+// Each card that has been moved and not deleted is where its move with the greatest stamp put it.
+spec fn has_latest_moves_of(board: Board, journal: [Frozen<Change>]) -> Bool {
+  (every name, card in board.cards {
+    card.move.card == name and any change in journal {
+      change.stamp == card.stamp and change.effect == :move(card.move)
+    }
+  })
+    and every change in journal {
+      if change.effect is :move(move) and not board.deleted_cards.has(move.card) {
+        board.cards.get(move.card) is some(card) and change.stamp <= card.stamp
+      }
+    }
+}
+
+// Each column that has been added and not deleted has the least stamp that it was added with.
+spec fn has_earliest_columns_of(board: Board, journal: [Frozen<Change>]) -> Bool {
+  (every name, stamp in board.columns {
+    any change in journal { change.stamp == stamp and change.effect == :add_column(name) }
+  })
+    and every change in journal {
+      if change.effect is :add_column(name)
+          and name != fallback
+          and not board.deleted_columns.has(name) {
+        board.columns.get(name) is some(stamp) and stamp <= change.stamp
+      }
+    }
+}
+
+spec fn shortenings(journal: [Frozen<Change>]) -> [Frozen<Translation>] {
+  last = journal.last() else return []
+  earlier = shortenings(journal[..journal.size - 1])
+  if last.effect is :shorten(translation) { earlier + [translation] } else { earlier }
+}
