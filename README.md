@@ -71,14 +71,18 @@ Journals and translations are never thrown away, so memory grows with a run. A d
 - Two devices that have applied the same changes show the same board, in whatever order those came.
   No change is applied twice. Each card is where its move with the greatest stamp put it, and only a
   card that somebody deleted is missing.
+- Each move that a device has applied is on its board, was replaced by someone whose screen showed
+  it, or is in its list of lost moves. That list has no other move, and none twice. Each is listed
+  against its card's next move, or else its first deletion. Two devices that have applied the same
+  changes have the same list.
 - When a node takes an action, its whole journal is saved before it has anything to send, and a
   restart gets back the journal that was saved.
 
 ## What's only tested
 Generated runs compare every screen with a plain model that has no keys, and others add losses,
 delays and crashes. They and the examples check:
-- that devices catch up, and then have the same lost moves
-- which move wins, and which are reported as lost
+- that devices catch up
+- that a stamp follows its device's clock, and that a lost move's winner hadn't seen it
 - that keys made on different devices never collide, and that no overgrown key is left
 - reading scripts, and printing the report
 

@@ -111,6 +111,16 @@ pub fn Replica.act(edit self, action: Action, now: Duration) {
       }
   }
 
+  // A change only replaces the move that this screen was showing for its card.
+  claim if succeeds {
+    @journal.last() is some(change) and match action {
+      :move_card(drop) => change.replaces == (old @board.cards)[drop.card].stamp
+      :delete_card(name) =>
+        change.replaces == (old @board.cards)[name].stamp and change.effect == :delete_card(name)
+      else => change.replaces is none
+    }
+  }
+
   if action.refusal(@board, @device) is some(refusal) { fail refusal }
   replaces: Stamp? = match action {
     :move_card(drop) => @board.cards[drop.card].stamp

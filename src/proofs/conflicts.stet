@@ -1,0 +1,51 @@
+part of conflicts
+
+spec fn has_histories_of(by_card: Map<Text, History>, journal: [Frozen<Change>]) -> Bool {
+  (every card, history in by_card { is_history_of(history, card, journal) })
+    and every change in journal {
+      (if change.effect is :move(move) { by_card.has(move.card) })
+        and if change.effect is :delete_card(card) { by_card.has(card) }
+    }
+}
+
+spec fn is_history_of(history: History, card: Text, journal: [Frozen<Change>]) -> Bool {
+  ascends(history.moves)
+    and ascends(history.deletions)
+    and (every change in history.moves { journal.has(change) and moves(change, card) })
+    and (every change in history.deletions { journal.has(change) and deletes(change, card) })
+    and every change in journal {
+      (if moves(change, card) { history.moves.has(change) })
+        and if deletes(change, card) { history.deletions.has(change) }
+    }
+}
+
+spec fn ascends(changes: [Frozen<Change>]) -> Bool {
+  every j in 0..changes.size {
+    every i in 0..j { changes[i].stamp < changes[j].stamp }
+  }
+}
+
+spec fn has_no_repeats(report: [LostMove]) -> Bool {
+  every j in 0..report.size {
+    every i in 0..j { report[i].stamp != report[j].stamp }
+  }
+}
+
+proof fn sorted_stamps_ascend(journal: [Frozen<Change>], in_order: [Frozen<Change>]) {
+  require is_in_sequence(journal), is_permutation(in_order, journal)
+  require every j in 0..in_order.size {
+    every i in 0..j { in_order[i].stamp <= in_order[j].stamp }
+  }
+
+  claim ascends(in_order)
+  claim has_heard_all(journal, in_order) and has_heard_all(in_order, journal)
+}
+
+proof fn lists_all_of(a: [Frozen<Change>], b: [Frozen<Change>]) {
+  require is_in_sequence(a), is_in_sequence(b), has_heard_all(a, b), has_heard_all(b, a)
+  claim every lost in lost_moves(b) { lost_moves(a).has(lost) }
+
+  stamps_differ(a)
+  prove every lost in lost_moves(b) { is_true_report(a, lost) }
+  prove every lost in lost_moves(b) { lists(lost_moves(a), lost.stamp) }
+}
