@@ -68,6 +68,9 @@ Journals and translations are never thrown away, so memory grows with a run. A d
 - A drop is accepted whenever its card and its spot are on the screen, or its card's name is new. The
   card is then at that spot, whatever the clocks say. No other card moves, or has its key. The move
   that goes in the journal has that key, and names the shortening that the key was made under.
+- Two cards that one screen shows are in the same order on any device that has applied all of that
+  screen's changes, unless one of them has been moved again or deleted. So an offline move lands where
+  it was dropped, however many shortenings it missed.
 - Two devices that have applied the same changes show the same board, in whatever order those came.
   No change is applied twice. Each card is where its move with the greatest stamp put it, and only a
   card that somebody deleted is missing.
@@ -76,7 +79,8 @@ Journals and translations are never thrown away, so memory grows with a run. A d
   against its card's next move, or else its first deletion. Two devices that have applied the same
   changes have the same list.
 - When a node takes an action, its whole journal is saved before it has anything to send, and a
-  restart gets back the journal that was saved.
+  restart gets back the journal that was saved. What's saved stays saved, so a crash can only lose
+  what was heard from others.
 
 ## What's only tested
 Generated runs compare every screen with a plain model that has no keys, and others add losses,

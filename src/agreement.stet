@@ -23,6 +23,25 @@ pub proof fn same_changes_give_same_board(a: Replica, b: Replica) {
   equal_boards_look_alike(a.board, b.board)
 }
 
+// A move lands where it was dropped. Take any screen, such as an offline device's just after a
+// drop. A device that has heard all of its changes shows any two of its cards in the same order,
+// however many shortenings came meanwhile, unless one of the two has been moved again or deleted.
+pub proof fn order_is_kept_elsewhere(mine: Replica, theirs: Replica, a: Text, b: Text) {
+  require has_heard_all(theirs.journal, mine.journal)
+  require stands_on_both(mine.board, theirs.board, a), stands_on_both(mine.board, theirs.board, b)
+  claim is_above(theirs.board.cards, a, b) == is_above(mine.board.cards, a, b)
+
+  stamps_differ(theirs.journal)
+  shortenings_form_one_chain(mine, theirs)
+  epoch = mine.board.translations.size
+  late_moves_keep_their_place(theirs.board, a, b, epoch)
+  late_moves_keep_their_place(theirs.board, b, a, epoch)
+}
+
+spec fn stands_on_both(mine: Board, theirs: Board, name: Text) -> Bool {
+  mine.cards.get(name) is some(card) and theirs.cards.get(name)?.stamp == card.stamp
+}
+
 pub spec fn has_heard_all(journal: [Frozen<Change>], changes: [Frozen<Change>]) -> Bool {
   every change in changes { journal.has(change) }
 }
@@ -35,6 +54,19 @@ pub spec fn is_in_sequence(journal: [Frozen<Change>]) -> Bool {
       }
     }
   }
+}
+
+// The journal has each device's changes from its first on, with no gaps, and the version counts
+// them.
+spec fn is_counted_by(journal: [Frozen<Change>], version: Version) -> Bool {
+  every device, count in version {
+    made_by(journal, device).size == count
+      and every number, change in made_by(journal, device) { change.stamp.number == number }
+  }
+}
+
+spec fn made_by(journal: [Frozen<Change>], device: Int) -> [Frozen<Change>] {
+  journal.filter(change => change.stamp.device == device)
 }
 
 spec fn has_deletions_of(board: Board, journal: [Frozen<Change>]) -> Bool {

@@ -39,10 +39,16 @@ pub type Node {
   last_asked: Size,
 }
   claim saved_journal(@disk).is_prefix_of(@replica.journal)
+  // What has been saved stays saved, even when a checkpoint takes its place.
+  claim every method { saved_journal(old @disk).is_prefix_of(saved_journal(@disk)) }
+  // A crash can only lose what was heard from others, which they can send again.
+  claim every method except [receive] {
+    saved_journal(@disk) == @replica.journal or @replica.journal == old @replica.journal
+  }
 
 // Starts a node from what it had saved.
 pub fn Node.start(config: Config, take disk: Disk) -> Node {
-  claim result.replica.journal == saved_journal(old disk)
+  claim result.replica.journal == saved_journal(old disk) and identical(result.disk, old disk)
 
   var replica = disk.checkpoint
   for change in disk.later {
@@ -57,6 +63,7 @@ pub fn Node.act(edit self, action: Action, now: Duration) -> List<Packet> {
   // The change is on disk before anyone sees it, along with all that it depends on. Otherwise a
   // crash could lose it, and the next change would be given its number.
   claim if succeeds { saved_journal(@disk) == @replica.journal }
+  claim if succeeds { @replica.journal.size == old @replica.journal.size + 1 }
 
   @replica.act(action, now)
   @save()

@@ -3,7 +3,9 @@
 // A change is only applied after all those that its device had seen. So a move never gets here
 // before its column, or before the translations that its key was made under.
 import ./actions { Action, Drop, designated }
-import ./boards { Board, Move, Stamp, equal_boards_look_alike, fallback }
+import ./boards {
+  Board, Move, Stamp, equal_boards_look_alike, fallback, is_above, late_moves_keep_their_place,
+}
 import ./drops { is_at_spot, key_for_drop }
 import ./translation { Translation }
 
@@ -37,7 +39,7 @@ pub type Replica {
   claim every change in @journal {
     change.stamp.device < @version.size and change.stamp.number < @version[change.stamp.device]
   }
-  claim is_in_sequence(@journal)
+  claim is_in_sequence(@journal) and is_counted_by(@journal, @version)
   // The board is what these changes make, by rules that don't ask which of them arrived first.
   claim has_deletions_of(@board, @journal)
   claim has_latest_moves_of(@board, @journal)

@@ -27,3 +27,28 @@ proof fn shortenings_ascend(journal: [Frozen<Change>]) {
   claim only.strictly_sorted((x, y) => x.stamp.number < y.stamp.number)
   claim shortenings(only) == shortenings(journal)
 }
+
+proof fn shortenings_form_one_chain(mine: Replica, theirs: Replica) {
+  require has_heard_all(theirs.journal, mine.journal)
+  claim mine.board.translations.is_prefix_of(theirs.board.translations)
+
+  (start, whole) = (made_by(mine.journal, designated), made_by(theirs.journal, designated))
+  only_designated_shortens(mine.journal)
+  only_designated_shortens(theirs.journal)
+  prove every change in start { whole.has(change) }
+  prove every number, change in start { whole.get(number) == change }
+  prove start.is_prefix_of(whole) by {
+    if start.size > 0 { prove whole.get(start.size - 1) == start[start.size - 1] }
+  }
+
+  shortenings_only_grow(start, whole)
+}
+
+proof fn only_designated_shortens(journal: [Frozen<Change>]) {
+  claim shortenings(made_by(journal, designated)) == shortenings(journal)
+}
+
+proof fn shortenings_only_grow(start: [Frozen<Change>], whole: [Frozen<Change>]) {
+  require start.is_prefix_of(whole)
+  claim shortenings(start).is_prefix_of(shortenings(whole))
+}
