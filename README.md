@@ -71,6 +71,8 @@ Journals and translations are never thrown away, so memory grows with a run. A d
 - Two cards that one screen shows are in the same order on any device that has applied all of that
   screen's changes, unless one of them has been moved again or deleted. So an offline move lands where
   it was dropped, however many shortenings it missed.
+- Two cards that different devices dropped never have the same key, however many digits the devices'
+  numbers have, and whichever shortenings each had seen.
 - Two devices that have applied the same changes show the same board, in whatever order those came.
   No change is applied twice. Each card is where its move with the greatest stamp put it, and only a
   card that somebody deleted is missing.
@@ -87,7 +89,7 @@ Generated runs compare every screen with a plain model that has no keys, and oth
 delays and crashes. They and the examples check:
 - that devices catch up
 - that a stamp follows its device's clock, and that a lost move's winner hadn't seen it
-- that keys made on different devices never collide, and that no overgrown key is left
+- that two cards that one device dropped never have one key on another's screen, and that no overgrown key is left
 - reading scripts, and printing the report
 
 Checked at run time: that every key is well formed, that a move never comes before the shortening

@@ -38,6 +38,15 @@ pub proof fn order_is_kept_elsewhere(mine: Replica, theirs: Replica, a: Text, b:
   late_moves_keep_their_place(theirs.board, b, a, epoch)
 }
 
+// Two cards that different devices dropped never have one key, so another fits between them.
+pub proof fn devices_never_share_a_key(replica: Replica, a: Text, b: Text) {
+  require replica.board.cards.has(a), replica.board.cards.has(b)
+  require replica.board.cards[a].stamp.device != replica.board.cards[b].stamp.device
+  claim replica.board.cards[a].key != replica.board.cards[b].key
+
+  boards.makers_keep_keys_apart(replica.board, a, b)
+}
+
 spec fn stands_on_both(mine: Board, theirs: Board, name: Text) -> Bool {
   mine.cards.get(name) is some(card) and theirs.cards.get(name)?.stamp == card.stamp
 }

@@ -1,7 +1,7 @@
 // One device's copy of the board. It ends up the same in whatever order the changes arrive, as
 // agreement.stet proves.
-import ./sort_keys { SortKey }
-import ./translation { Translation, keeps_order, translated }
+import ./sort_keys { SortKey, maker_of }
+import ./translation { Translation, forges_no_maker, keeps_order, translated }
 
 part proofs/boards
 
@@ -169,6 +169,25 @@ pub proof fn late_moves_keep_their_place(board: Board, a: Text, b: Text, epoch: 
       .less(key_in_epoch(board, board.cards[b].move, epoch))
 
   carrying_keeps_order(board.translations, board.cards[a].move, board.cards[b].move, epoch)
+}
+
+// Keys that different devices made stay different, whichever shortenings each was made under.
+pub proof fn makers_keep_keys_apart(board: Board, a: Text, b: Text) {
+  require board.cards.has(a), board.cards.has(b)
+
+  spec first = board.cards[a].move
+  spec second = board.cards[b].move
+
+  require maker_of(first.key) is some(one) and maker_of(second.key) is some(other) and one != other
+
+  claim board.cards[a].key != board.cards[b].key
+
+  epoch = max(first.epoch, second.epoch)
+  carrying_forges_no_maker(board.translations[..epoch], first.epoch, first.key)
+  carrying_forges_no_maker(board.translations[..epoch], second.epoch, second.key)
+  prove key_in_epoch(board, first, epoch) != key_in_epoch(board, second, epoch)
+  late_moves_keep_their_place(board, a, b, epoch)
+  late_moves_keep_their_place(board, b, a, epoch)
 }
 
 pub spec fn key_in_epoch(board: Board, move: Move, epoch: Size) -> [u8] {

@@ -1,6 +1,6 @@
 // Chooses the key for a card that's dropped on a screen.
 import ./boards { Board }
-import ./sort_keys { SortKey, between }
+import ./sort_keys { SortKey, between, maker_of }
 
 // Where in a column a card is dropped.
 pub type Spot = top | bottom | after(Text)
@@ -24,6 +24,7 @@ pub fn key_for_drop(board: Board, column: Str, spot: Spot, device: Size) -> Sort
   require if spot is :after(name) { board.cards.has(name) }
   claim is_at_spot(board, column, spot, result)
   claim every _, card in board.cards { card.key != result }
+  claim maker_of(result) == device
 
   above: SortKey? = match spot {
     :top => none
@@ -38,6 +39,7 @@ pub fn key_for_drop(board: Board, column: Str, spot: Spot, device: Size) -> Sort
   // nothing could be dropped between two cards with one key.
   while board.cards.any((_, card) => card.key == key) {
     invariant is_after(key, above) and if below is some(high) { key < high }
+    invariant maker_of(key) == device
 
     key = between(key, below, device)
   }

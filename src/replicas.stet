@@ -7,6 +7,7 @@ import ./boards {
   Board, Move, Stamp, equal_boards_look_alike, fallback, is_above, late_moves_keep_their_place,
 }
 import ./drops { is_at_spot, key_for_drop }
+import ./sort_keys { maker_of }
 import ./translation { Translation }
 
 part agreement, proofs/replicas
@@ -28,6 +29,7 @@ pub type Change {
   pub readonly effect: Effect,
 }
   claim if @effect is :shorten(_) { @stamp.device == designated }
+  claim if @effect is :move(move) { maker_of(move.key) == @stamp.device }
 
 pub type Replica {
   pub readonly device: Size,

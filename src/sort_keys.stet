@@ -1,5 +1,7 @@
 // Fractional position keys. Keys sort as text, and there's room for another between any two.
 
+part proofs/sort_keys
+
 // The lowest character in a key. Digits and then letters sort after it.
 pub const dot: u8 = '.'
 
@@ -18,12 +20,14 @@ pub fn between(low: SortKey?, high: SortKey?, device: Size) -> SortKey {
   require if low is some(above) and high is some(below) { above < below }
   claim if low is some(above) { above < result }
   claim if high is some(below) { result < below }
+  claim maker_of(result) == device
 
   start = if low is some(above) { above[..] } else { [] }
   end = if high is some(below) { below[..] } else { after_all }
   stem = stem_between(start, end)
   tag = "{device}"
   proof stays_apart(stem, end, tag.bytes, [])
+  proof tag_names_maker(stem, device)
   concat([stem, tag])
 }
 
@@ -32,6 +36,7 @@ fn stem_between(low: [u8], high: [u8]) -> List<u8> {
   proved require low.less(high) and high[high.size - 1] != dot
   proved require (every c in low { dot <= c <= 'z' }), every c in high { dot <= c <= 'z' + 1 }
   claim low.less(result) and is_apart(result, high)
+  claim result.last() is some('a'..='z')
 
   var stem = List<u8>(), follows_high = true
   loop {
@@ -54,6 +59,24 @@ fn stem_between(low: [u8], high: [u8]) -> List<u8> {
     if has_room { return stem }
     if floor < ceiling { follows_high = false }
   }
+}
+
+// The device whose number a key ends in. That's none unless a letter comes before the number.
+pub spec fn maker_of(key: [u8]) -> Int? {
+  start = tag_start(key)
+  if 0 < start < key.size and 'a' <= key[start - 1] <= 'z' {
+    parsed_int(key[start..])
+  } else {
+    none
+  }
+}
+
+// Where the digits that a key ends in begin.
+pub spec fn tag_start(key: [u8]) -> Int {
+  claim 0 <= result <= key.size and every i in result..key.size { '0' <= key[i] <= '9' }
+  claim result == 0 or not ('0' <= key[result - 1] <= '9')
+
+  if key.last() is some('0'..='9') { tag_start(key[..key.size - 1]) } else { key.size }
 }
 
 // `a` sorts before `b` because of a character that differs, and not just because it's shorter.

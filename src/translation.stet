@@ -2,7 +2,7 @@
 //
 // A translation also covers keys that its maker never saw, since an offline device may have made
 // some. It keeps all keys in order, so it doesn't matter whether a move arrives before it or after.
-import ./sort_keys { SortKey, dot, is_apart, stays_apart }
+import ./sort_keys { SortKey, dot, is_apart, maker_of, new_start_forges_no_maker, stays_apart }
 
 part proofs/translation
 
@@ -14,6 +14,7 @@ pub type Translation { pub readonly old_keys: List<SortKey>, fresh_keys: List<So
     }
   }
   claim every key in @fresh_keys { key[0] > dot and key.size == width_for(@old_keys.size) }
+  claim every key in @fresh_keys { maker_of(key) is none }
 
 // Gives these keys fresh ones, which have only letters and are evenly spread.
 pub fn Translation.new(take keys: List<SortKey>) -> Translation {
@@ -28,6 +29,7 @@ pub fn Translation.new(take keys: List<SortKey>) -> Translation {
 fn spread_keys(count: Size) -> List<SortKey> {
   claim result.size == count
   claim every key in result { key[0] > dot and key.size == width_for(count) }
+  claim every key in result { maker_of(key) is none }
   claim every j in 0..count {
     every i in 0..j { is_apart(result[i], result[j]) }
   }
@@ -89,6 +91,21 @@ pub proof fn keeps_order(translation: Translation, a: [u8], b: [u8]) {
   claim translated(translation, a).less(translated(translation, b)) == a.less(b)
 
   if a.less(b) { keeps_less(translation, a, b) }
+}
+
+// A translated key never looks like one that another device made.
+pub proof fn forges_no_maker(translation: Translation, key: [u8]) {
+  spec maker = maker_of(translated(translation, key))
+  claim maker is none or maker == maker_of(key)
+
+  keys = translation.old_keys
+  rank = rank_of(keys, key)
+  if rank == 0 {
+    new_start_forges_no_maker([], key, 0)
+  } else {
+    shared = if rank < keys.size { common_start(keys[rank - 1], keys[rank]) } else { 0 }
+    new_start_forges_no_maker(translation.fresh_keys[rank - 1], key, min(shared, key.size))
+  }
 }
 
 // Every listed key becomes as short as the number of keys allows.

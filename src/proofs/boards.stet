@@ -30,6 +30,17 @@ proof fn carrying_keeps_order(translations: [Frozen<Translation>], a: Move, b: M
   }
 }
 
+proof fn carrying_forges_no_maker(translations: [Frozen<Translation>], epoch: Size, key: [u8]) {
+  spec maker = maker_of(carried(translations, epoch, key))
+  claim maker is none or maker == maker_of(key)
+
+  if epoch < translations.size {
+    earlier = translations[..translations.size - 1]
+    carrying_forges_no_maker(earlier, epoch, key)
+    forges_no_maker(translations[earlier.size].value, carried(earlier, epoch, key))
+  }
+}
+
 proof fn same_column_names(a: Board, b: Board) {
   require a.columns == b.columns
   require every name, stamp in a.columns {
