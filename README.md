@@ -80,6 +80,8 @@ Journals and translations are never thrown away, so memory grows with a run. A d
   it, or is in its list of lost moves. That list has no other move, and none twice. Each is listed
   against its card's next move, or else its first deletion. Two devices that have applied the same
   changes have the same list.
+- A device applies another's change exactly when it's the next from that device, and its counts of
+  applied changes cover what that device had seen. Asked for what a peer lacks, it finds just that.
 - When a node takes an action, its whole journal is saved before it has anything to send, and a
   restart gets back the journal that was saved. What's saved stays saved, so a crash can only lose
   what was heard from others.

@@ -106,6 +106,7 @@ pub fn Replica.act(edit self, action: Action, now: Duration) {
   claim if succeeds {
     @journal.last() is some(change)
       and @journal == old @journal + [change]
+      and change.seen == old @version
       and if action is :add_card(drop) | :move_card(drop) {
         change.effect is :move(move)
           and move.card == drop.card
@@ -178,6 +179,11 @@ fn Replica.move_for(self, drop: Drop) -> Move {
 // give it again.
 pub fn Replica.receive(edit self, change: Frozen<Change>) -> ignorable Bool {
   claim @journal == if result { old @journal + [change] } else { old @journal }
+  claim result
+    == ((old @version).get(change.stamp.device) == change.stamp.number
+      and every device, count in change.seen {
+        (old @version).get(device) is some(applied) and count <= applied
+      })
 
   is_next = change.stamp.number == @version[change.stamp.device]
   if not is_next or not includes(@version, change.seen) { return false }
@@ -206,16 +212,32 @@ fn includes(version: Version, other: Version) -> Bool {
 
 // Returns the changes that a device with this version lacks, in an order that it can apply.
 pub fn Replica.changes_since(self, version: Version) -> List<Frozen<Change>> {
+  claim result == @journal.filter(change => lacks(version, change))
+
   var lacking = 0
-  for device, count in @version { lacking += max(count - version[device], 0) }
+  for device, count in @version {
+    invariant lacking
+      == @journal.count(change => change.stamp.device < device and lacks(version, change))
+
+    proof counted_by_device(@journal, version, device)
+    lacking += max(count - version[device], 0)
+  }
+
+  prove lacking == @journal.count(change => lacks(version, change))
 
   // They're usually the newest, so search from the end.
   var found = List<Frozen<Change>>()
-  for change in reverse @journal {
+  for at, change in reverse @journal {
+    invariant found.reversed() == @journal[at..].filter(later => lacks(version, later))
+
     if found.size == lacking { break }
     if change.stamp.number >= version[change.stamp.device] { found.push(change) }
   }
 
   found.reverse()
   found
+}
+
+spec fn lacks(version: Version, change: Change) -> Bool {
+  version.get(change.stamp.device) is some(count) and change.stamp.number >= count
 }

@@ -52,3 +52,19 @@ proof fn shortenings_only_grow(start: [Frozen<Change>], whole: [Frozen<Change>])
   require start.is_prefix_of(whole)
   claim shortenings(start).is_prefix_of(shortenings(whole))
 }
+
+proof fn counted_by_device(journal: [Frozen<Change>], version: Version, device: Size) {
+  spec own = made_by(journal, device)
+
+  require every number, change in own { change.stamp.number == number }
+
+  claim if version.get(device) is some(count) {
+    journal.count(change => change.stamp.device < device + 1 and lacks(version, change))
+      == journal.count(change => change.stamp.device < device and lacks(version, change))
+        + max(own.size - count, 0)
+  }
+
+  if journal.size > 0 {
+    counted_by_device(journal[..journal.size - 1], version, device)
+  }
+}
