@@ -23,7 +23,8 @@ SPEC.md is a brief, so these are decisions that the owner may want to change.
 
 ## Other rules
 - A move is lost if it no longer stands, and nobody who saw it there moved or deleted the card. It's
-  listed for good, against the card's next move, or its deletion if there's none.
+  listed against the card's next move, or its first deletion if there's none. It stays listed when the
+  card moves on, unless a late change shows that someone had seen it there and replaced it after all.
 - A move always beats the one that its device was showing, even if its clock is behind. It then
   takes that move's time. Of two moves with one time, the one at the end of the longer chain of such
   moves wins, and only if those are equal, the device that's listed later.

@@ -33,6 +33,18 @@ test "a lost move is still reported after its card moves on" {
   expect losses(ann) == [(1s, 2s)]
 }
 
+test "a move leaves the list when it turns out that someone had seen it and replaced it" {
+  var (_, ann, bob) = three_replicas()
+  ann.act(move("a", "done"), 1s)
+  bob.act(move("a", "todo"), 3s)
+  catch_up(edit bob, ann)
+  expect losses(bob) == [(1s, 3s)]
+
+  ann.act(move("a", "unsorted"), 2s)
+  catch_up(edit bob, ann)
+  expect losses(bob) == [(2s, 3s)]
+}
+
 test "a move loses to a deletion that didn't see it, even an earlier one" {
   var (_, ann, bob) = three_replicas()
   ann.act(:delete_card("a"), 1s)

@@ -1,3 +1,4 @@
+import ./conflicts { lost_moves }
 import ./network { Conditions }
 import ./report { report }
 
@@ -16,6 +17,28 @@ test "a day ends with one board on every device, and no overgrown key" (
   office = simulation.devices[0].node() else panic("the office is running")
   expect office.replica.board.cards.all((_, card) => card.key.size <= 4)
   expect simulation.devices.all(device => device.node()?.replica.board == office.replica.board)
+}
+
+// The proofs end at a board's view and its list of lost moves, and people only see the report.
+test "a day's report has every card and lost move once, in order" (seed: Int) {
+  simulation = Workday { devices: 12, cards: 30, steps: 100 }.run(settings(seed))
+  office = simulation.devices[0].node() else panic("the office is running")
+  text = report(simulation)
+  (table_rows, some(below)) = text.cut_text("  Keys: ") else panic("a report has key lengths")
+  expect table_rows.words().filter(word => word.starts_with("card")).join(" ")
+    == office.replica.board.view().flat_map(column => column.cards).join(" ")
+
+  lines = below.lines()[2..]
+  lost = lost_moves(office.replica.journal)
+  expect lines.size == lost.size
+  for at, line in lines {
+    loser = simulation.devices[lost[at].stamp.device].name
+    winner = simulation.devices[lost[at].winner.stamp.device].name
+    expect line.starts_with(
+      "    {lost[at].move.card}: {loser}'s move to {lost[at].move.column} at "
+    )
+    expect line.contains(" lost to {winner}'s ")
+  }
 }
 
 test "a seed repeats its day, which has crashes, shortenings and lost moves" {
