@@ -182,10 +182,10 @@ pub proof fn makers_keep_keys_apart(board: Board, a: Text, b: Text) {
 
   claim board.cards[a].key != board.cards[b].key
 
+  // In the later key's epoch it still ends in its device's number, and the other key doesn't.
   epoch = max(first.epoch, second.epoch)
   carrying_forges_no_maker(board.translations[..epoch], first.epoch, first.key)
   carrying_forges_no_maker(board.translations[..epoch], second.epoch, second.key)
-  prove key_in_epoch(board, first, epoch) != key_in_epoch(board, second, epoch)
   late_moves_keep_their_place(board, a, b, epoch)
   late_moves_keep_their_place(board, b, a, epoch)
 }

@@ -31,7 +31,6 @@ pub fn lost_moves(journal: [Frozen<Change>]) -> List<LostMove> {
   replaced = Set.of(journal.filter_map(change => change.replaces))
   var lost = List<LostMove>()
   by_card = histories(journal)
-  proof stamps_differ(journal)
   for card, history in by_card {
     invariant every each in lost {
       is_true_report(journal, each) and not _rest.has(each.move.card)

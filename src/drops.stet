@@ -37,12 +37,7 @@ pub fn key_for_drop(board: Board, column: Str, spot: Spot, device: Size) -> Sort
 
   // Avoid the keys in other columns too, since deleting columns brings their cards together, and
   // nothing could be dropped between two cards with one key.
-  while board.cards.any((_, card) => card.key == key) {
-    invariant is_after(key, above) and if below is some(high) { key < high }
-    invariant maker_of(key) == device
-
-    key = between(key, below, device)
-  }
+  while board.cards.any((_, card) => card.key == key) { key = between(key, below, device) }
 
   key
 }

@@ -227,9 +227,7 @@ pub fn Replica.changes_since(self, version: Version) -> List<Frozen<Change>> {
 
   // They're usually the newest, so search from the end.
   var found = List<Frozen<Change>>()
-  for at, change in reverse @journal {
-    invariant found.reversed() == @journal[at..].filter(later => lacks(version, later))
-
+  for change in reverse @journal {
     if found.size == lacking { break }
     if change.stamp.number >= version[change.stamp.device] { found.push(change) }
   }

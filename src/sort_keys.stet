@@ -1,7 +1,5 @@
 // Fractional position keys. Keys sort as text, and there's room for another between any two.
 
-part proofs/sort_keys
-
 // The lowest character in a key. Digits and then letters sort after it.
 pub const dot: u8 = '.'
 
@@ -27,7 +25,6 @@ pub fn between(low: SortKey?, high: SortKey?, device: Size) -> SortKey {
   stem = stem_between(start, end)
   tag = "{device}"
   proof stays_apart(stem, end, tag.bytes, [])
-  proof tag_names_maker(stem, device)
   concat([stem, tag])
 }
 

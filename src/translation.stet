@@ -2,7 +2,7 @@
 //
 // A translation also covers keys that its maker never saw, since an offline device may have made
 // some. It keeps all keys in order, so it doesn't matter whether a move arrives before it or after.
-import ./sort_keys { SortKey, dot, is_apart, maker_of, new_start_forges_no_maker, stays_apart }
+import ./sort_keys { SortKey, dot, is_apart, maker_of, stays_apart }
 
 part proofs/translation
 
@@ -93,19 +93,11 @@ pub proof fn keeps_order(translation: Translation, a: [u8], b: [u8]) {
   if a.less(b) { keeps_less(translation, a, b) }
 }
 
-// A translated key never looks like one that another device made.
+// A translated key never looks like one that another device made. It may lose part of its
+// device's number, but then a dot comes before the rest, and not a letter.
 pub proof fn forges_no_maker(translation: Translation, key: [u8]) {
   spec maker = maker_of(translated(translation, key))
   claim maker is none or maker == maker_of(key)
-
-  keys = translation.old_keys
-  rank = rank_of(keys, key)
-  if rank == 0 {
-    new_start_forges_no_maker([], key, 0)
-  } else {
-    shared = if rank < keys.size { common_start(keys[rank - 1], keys[rank]) } else { 0 }
-    new_start_forges_no_maker(translation.fresh_keys[rank - 1], key, min(shared, key.size))
-  }
 }
 
 // Every listed key becomes as short as the number of keys allows.

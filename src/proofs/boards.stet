@@ -37,6 +37,8 @@ proof fn carrying_forges_no_maker(translations: [Frozen<Translation>], epoch: Si
   if epoch < translations.size {
     earlier = translations[..translations.size - 1]
     carrying_forges_no_maker(earlier, epoch, key)
+
+    // What holds for one translation holds for each in turn.
     forges_no_maker(translations[earlier.size].value, carried(earlier, epoch, key))
   }
 }
@@ -85,6 +87,9 @@ proof fn same_counts_give_same_members(a: [Text], b: [Text]) {
   require every name: Text { a.count_of(name) == b.count_of(name) }
   claim (every name in a { b.has(name) }) and every name in b { a.has(name) }
 
-  prove every name in a { a.count_of(name) > 0 and b.count_of(name) > 0 }
-  prove every name in b { a.count_of(name) > 0 and b.count_of(name) > 0 }
+  // A list has a name just when it counts it.
+  prove every name: Text { a.has(name) == b.has(name) } by {
+    count_of_positive(a, name)
+    count_of_positive(b, name)
+  }
 }

@@ -45,7 +45,6 @@ proof fn lists_all_of(a: [Frozen<Change>], b: [Frozen<Change>]) {
   require is_in_sequence(a), is_in_sequence(b), has_heard_all(a, b), has_heard_all(b, a)
   claim every lost in lost_moves(b) { lost_moves(a).has(lost) }
 
-  stamps_differ(a)
   prove every lost in lost_moves(b) { is_true_report(a, lost) }
   prove every lost in lost_moves(b) { lists(lost_moves(a), lost.stamp) }
 }

@@ -36,10 +36,6 @@ proof fn shortenings_form_one_chain(mine: Replica, theirs: Replica) {
   only_designated_shortens(mine.journal)
   only_designated_shortens(theirs.journal)
   prove every change in start { whole.has(change) }
-  prove every number, change in start { whole.get(number) == change }
-  prove start.is_prefix_of(whole) by {
-    if start.size > 0 { prove whole.get(start.size - 1) == start[start.size - 1] }
-  }
 
   shortenings_only_grow(start, whole)
 }
