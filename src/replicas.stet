@@ -102,28 +102,12 @@ pub fn Replica.act(edit self, action: Action, now: Duration) {
       }
   }
 
-  // The journal, which is what other devices get, gains one change. For a drop, it's that move.
+  // The journal, which is what other devices get, gains one change.
   claim if succeeds {
     @journal.last() is some(change)
       and @journal == old @journal + [change]
       and change.seen == old @version
-      and if action is :add_card(drop) | :move_card(drop) {
-        change.effect is :move(move)
-          and move.card == drop.card
-          and move.column == drop.column
-          and move == @board.cards[drop.card].move
-          and change.stamp == @board.cards[drop.card].stamp
-      }
-  }
-
-  // A change only replaces the move that this screen was showing for its card.
-  claim if succeeds {
-    @journal.last() is some(change) and match action {
-      :move_card(drop) => change.replaces == (old @board.cards)[drop.card].stamp
-      :delete_card(name) =>
-        change.replaces == (old @board.cards)[name].stamp and change.effect == :delete_card(name)
-      else => change.replaces is none
-    }
+      and records(change, action, old @board, @board)
   }
 
   if action.refusal(@board, @device) is some(refusal) { fail refusal }
@@ -135,6 +119,23 @@ pub fn Replica.act(edit self, action: Action, now: Duration) {
 
   stamp = @next_stamp(now, replaces)
   @apply(Frozen.of(Change { stamp, seen: @version, replaces, effect: @effect_of(action) }))
+}
+
+// The change says what was done, and only replaces the move that the screen showed for its card.
+spec fn records(change: Change, action: Action, before: Board, after: Board) -> Bool {
+  match action {
+    :add_card(drop) | :move_card(drop) => after.cards.get(drop.card) is some(card)
+      and card.move.card == drop.card
+      and card.move.column == drop.column
+      and change.effect == :move(card.move)
+      and change.stamp == card.stamp
+      and change.replaces == before.cards.get(drop.card)?.stamp
+    :delete_card(name) =>
+      change.effect == :delete_card(name) and change.replaces == before.cards.get(name)?.stamp
+    :add_column(name) => change.effect == :add_column(name) and change.replaces is none
+    :delete_column(name) => change.effect == :delete_column(name) and change.replaces is none
+    :shorten => change.effect is :shorten(_) and change.replaces is none
+  }
 }
 
 spec fn is_new(board: Board, card: Text) -> Bool {

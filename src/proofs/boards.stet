@@ -87,9 +87,9 @@ proof fn same_counts_give_same_members(a: [Text], b: [Text]) {
   require every name: Text { a.count_of(name) == b.count_of(name) }
   claim (every name in a { b.has(name) }) and every name in b { a.has(name) }
 
-  // A list has a name just when it counts it.
-  prove every name: Text { a.has(name) == b.has(name) } by {
-    count_of_positive(a, name)
-    count_of_positive(b, name)
-  }
+  // A list has a name just when it counts it. Without these steps, the search takes seconds.
+  prove every name in a { a.count_of(name) > 0 and b.count_of(name) > 0 }
+
+  // The same goes the other way.
+  prove every name in b { a.count_of(name) > 0 and b.count_of(name) > 0 }
 }
