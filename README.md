@@ -51,6 +51,7 @@ Names are single words. A word that starts with `#` begins a comment.
   after `design` while she was offline, with the key `r1`. `design` became `k`, so `r1` became `k.r1`.
 - **Merging** (src/boards.stet, src/replicas.stet). A move says how many shortenings its device had
   seen, and goes through all later ones. A change is applied only after all that its device had seen.
+  src/agreement.stet says what board a journal has to make, and proves that devices agree.
 - **Gossip** (src/nodes.stet). A node saves its change and announces it once. Each second, it asks
   one peer for whatever it lacks.
 
@@ -58,40 +59,47 @@ Journals and translations are never thrown away, so memory grows with a run. A d
 5 devices and 50,000 steps takes about 40 seconds and 340 MB.
 
 ## What's proved
-- A board's list of columns has each of its live cards exactly once, in key order. A card whose
-  column was deleted is in the fallback column. A card leaves the board only by being deleted, and
-  then never comes back. A move of one card doesn't move another.
-- Shortening keeps the order of any two keys, even ones that the designated node never saw. It adds
-  or removes no card, and moves none to another column.
-- Every card's key has been through each shortening since the one that its move names, whether the
-  move came early or late. So two cards' keys are in the order that they had under all earlier keys.
-- A drop is accepted whenever its card and its spot are on the screen, or its card's name is new. The
+The numbers are those of the rules in NOTES.md. The proofs are about calls that return, so they don't
+rule out a panic or a loop that never ends.
+
+- **Each card once (1, 4).** A board's list of columns has each of its live cards exactly once, in key
+  order. A card whose column was deleted is in the fallback column. A card leaves the board only by
+  being deleted, and then never comes back.
+- **Shortening (2)** keeps the order of any two keys, even ones that the designated node never saw. It
+  adds or removes no card, and moves none to another column.
+- **Drops (7).** A card that's on the screen, or has a new name, can be dropped at any spot on it. The
   card is then at that spot, whatever the clocks say. No other card moves, or has its key. The move
   that goes in the journal has that key, and names the shortening that the key was made under.
-- Two cards that one screen shows are in the same order on any device that has applied all of that
-  screen's changes, unless one of them has been moved again or deleted. So an offline move lands where
-  it was dropped, however many shortenings it missed.
-- Two cards that different devices dropped never have the same key, however many digits the devices'
-  numbers have, and whichever shortenings each had seen.
-- Two devices that have applied the same changes show the same board, in whatever order those came.
-  No change is applied twice. Each card is where its move with the greatest stamp put it, and only a
-  card that somebody deleted is missing.
-- Each move that a device has applied is on its board, was replaced by someone whose screen showed
-  it, or is in its list of lost moves. That list has no other move, and none twice. Each is listed
-  against its card's next move, or else its first deletion. Two devices that have applied the same
-  changes have the same list.
-- A device applies another's change exactly when it's the next from that device, and its counts of
-  applied changes cover what that device had seen. Asked for what a peer lacks, it finds just that.
-- When a node takes an action, its whole journal is saved before it has anything to send, and a
-  restart gets back the journal that was saved. What's saved stays saved, so a crash can only lose
-  what was heard from others.
+- **Late moves (3).** Every card's key has been through each shortening since the one that its move
+  names. Two cards that one screen shows are in the same order on any device that has applied all of
+  that screen's changes, unless one of the two has been moved again or deleted.
+- **Keys.** Two cards that different devices dropped never have the same key, however many digits the
+  devices' numbers have, and whichever shortenings each had seen.
+- **Agreement (5).** Two devices that have applied the same changes show the same board and list the
+  same lost moves, in whatever order the changes came. No change is applied twice. Each card that
+  nobody deleted is where its move with the greatest stamp put it.
+- **No move vanishes (6).** Each move that a device has applied is on its board, was replaced by
+  someone whose screen showed it, or else is in its list of lost moves. That list has no other move,
+  and none twice. Each is listed against its card's next move, or its first deletion if there's none.
+- **Crashes (6).** When a node takes an action, its whole journal is saved before it has anything to
+  send. What's saved stays saved, and a restart gets that journal back.
+- **Catching up.** A replica applies another's change exactly when it's the next from that device, and
+  its own counts of changes cover that device's. Given a peer's counts, it finds just the changes that
+  go beyond them.
+
+The proofs are about one device, or two whose journals have the changes named above. They stop short
+of the network, the simulation and the printed report.
 
 ## What's only tested
-Generated runs compare every screen with a plain model that has no keys, and others add losses,
-delays and crashes. They and the examples check:
-- that devices catch up
-- that a stamp follows its device's clock, and that a lost move's winner hadn't seen it
-- that two cards that one device dropped never have one key on another's screen, and that no overgrown key is left
+Generated runs compare every screen with a plain model that has no keys. They have clocks that are
+right, stopped, jumping or skewed, device numbers of up to three digits, and fresh keys of one or two
+letters. Other runs add losses, delays and crashes. They and the examples check:
+- that devices catch up, and that equal counts of changes mean the same changes, even after crashes
+- that a node passes on the actions and changes that it's given, and restarts from its own disk
+- that the greater stamp is the later move by the clocks, and how ties are settled
+- that what a move lost to was made without seeing it
+- that two cards that one device dropped never have the same key on another's screen
+- that no overgrown key is left, and that columns are shown from the oldest to the newest
 - reading scripts, and printing the report
 
 Checked at run time: that every key is well formed, that a move never comes before the shortening
