@@ -119,6 +119,11 @@ pub fn Replica.act(edit self, action: Action, now: Duration) {
 
   stamp = @next_stamp(now, replaces)
   @apply(Frozen.of(Change { stamp, seen: @version, replaces, effect: @effect_of(action) }))
+
+  // A move under the current keys isn't translated. Saying so keeps the proof quick.
+  prove if action is :add_card(drop) | :move_card(drop) {
+    @board.cards.get(drop.card) is some(card) and card.key == card.move.key
+  }
 }
 
 // The change says what was done, and only replaces the move that the screen showed for its card.
@@ -171,6 +176,9 @@ fn Replica.effect_of(self, action: Action) -> Effect {
 }
 
 fn Replica.move_for(self, drop: Drop) -> Move {
+  claim is_at_spot(@board, drop.column, drop.spot, result.key)
+  claim result.epoch == @board.translations.size
+
   key = key_for_drop(@board, drop.column, drop.spot, @device)
   Move { card: drop.card, column: drop.column, key, epoch: @board.translations.size }
 }
