@@ -43,3 +43,14 @@ test "a crowded column doesn't lengthen another's keys" {
   drop_card(edit board, "a", "quiet", :top, 1m)
   expect board.cards["card29"].key.size > 6 and board.cards["a"].key.size == 2
 }
+
+test "a long column doesn't lengthen the first key of an empty one" {
+  var board = with_columns(["busy", "quiet"])
+  for second in 0..100 {
+    drop_card(edit board, "card{second}", "busy", :bottom, second * 1s)
+  }
+
+  drop_card(edit board, "a", "quiet", each(Spot.top, Spot.bottom), 1h)
+  expect board.cards["card99"].key.size > 20
+  expect board.cards["a"].key.size == 2
+}
