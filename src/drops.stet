@@ -19,12 +19,28 @@ pub spec fn is_at_spot(board: Board, column: Str, spot: Spot, key: SortKey) -> B
   }
 }
 
+// How much longer than its neighbors' a key may be, on a board with so many cards: a letter and the
+// device's number, and as much again each time that the cards double.
+spec fn allowance(card_count: Int, device: Size) -> Int {
+  claim result >= 1 + "{device}".size
+
+  1 + "{device}".size + if card_count > 0 { allowance(card_count / 2, device) } else { 0 }
+}
+
 // Returns a key between those of the spot's neighbors.
 pub fn key_for_drop(board: Board, column: Str, spot: Spot, device: Size) -> SortKey {
-  require if spot is :after(name) { board.cards.has(name) }
+  require if spot is :after(name) {
+    board.cards.get(name) is some(card) and board.shown_in(card) == column
+  }
+
   claim is_at_spot(board, column, spot, result)
   claim every _, card in board.cards { card.key != result }
   claim maker_of(result) == device
+
+  // A key is only long if one in its own column is, however long those in other columns are.
+  spec excess = result.size - allowance(board.cards.size, device)
+  claim excess <= 0
+    or any _, card in board.cards { board.shown_in(card) == column and excess <= card.key.size }
 
   above: SortKey? = match spot {
     :top => none
@@ -43,6 +59,7 @@ pub fn key_for_drop(board: Board, column: Str, spot: Spot, device: Size) -> Sort
 }
 
 fn last_key(board: Board, column: Str) -> SortKey? {
+  claim if result is some(last) { is_in_column(board, column, last) }
   claim every _, card in board.cards {
     if board.shown_in(card) == column { result is some(last) and card.key <= last }
   }
@@ -57,7 +74,7 @@ fn last_key(board: Board, column: Str) -> SortKey? {
 
 // Returns the column's first key after `start`.
 fn next_key(board: Board, column: Str, start: SortKey?) -> SortKey? {
-  claim if result is some(next) { is_after(next, start) }
+  claim if result is some(next) { is_after(next, start) and is_in_column(board, column, next) }
   claim every _, card in board.cards {
     if is_after(card.key, start) and board.shown_in(card) == column {
       result is some(next) and next <= card.key
@@ -71,6 +88,10 @@ fn next_key(board: Board, column: Str, start: SortKey?) -> SortKey? {
   }
 
   next
+}
+
+spec fn is_in_column(board: Board, column: Str, key: SortKey) -> Bool {
+  any _, card in board.cards { card.key == key and board.shown_in(card) == column }
 }
 
 fn is_after(key: SortKey, start: SortKey?) -> Bool {

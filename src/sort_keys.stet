@@ -19,6 +19,7 @@ pub fn between(low: SortKey?, high: SortKey?, device: Size) -> SortKey {
   claim if low is some(above) { above < result }
   claim if high is some(below) { result < below }
   claim maker_of(result) == device
+  claim result.size <= max(low?.size else 0, high?.size else 0) + 1 + "{device}".size
 
   start = if low is some(above) { above[..] } else { [] }
   end = if high is some(below) { below[..] } else { after_all }
