@@ -48,14 +48,51 @@ pub fn key_for_drop(board: Board, column: Str, spot: Spot, device: Size) -> Sort
     :after(name) => copy board.cards[name].key
   }
 
-  below = next_key(board, column, above)
-  var key = between(above, below, device)
+  free_key(board, above, next_key(board, column, above), device)
+}
 
-  // Avoid the keys in other columns too, since deleting columns brings their cards together, and
-  // nothing could be dropped between two cards with one key.
-  while board.cards.any((_, card) => card.key == key) { key = between(key, below, device) }
+// Avoids the keys in other columns too, since deleting columns brings their cards together, and
+// nothing could be dropped between two cards with one key.
+fn free_key(board: Board, above: SortKey?, below: SortKey?, device: Size) -> SortKey {
+  require if above is some(start) and below is some(end) { start < end }
+  claim is_between(result, above, below) and maker_of(result) == device
+  claim every _, card in board.cards { card.key != result }
+  claim result.size <= longer_size(above, below) + allowance(board.cards.size, device)
+  claim terminates
 
-  key
+  var low: SortKey? = above, high: SortKey? = below
+  spec var in_the_way: Int = board.cards.size
+  loop {
+    invariant if above is some(start) { low is some(key) and start <= key }
+    invariant if below is some(end) { high is some(key) and key <= end }
+    invariant count_between(board, low, high) <= in_the_way
+    invariant longer_size(low, high) + allowance(in_the_way, device)
+      <= longer_size(above, below) + allowance(board.cards.size, device)
+    decreases in_the_way
+
+    key = between(low, high, device)
+    if not board.cards.any((_, card) => card.key == key) { return key }
+
+    // Try again on the emptier side, which leaves at most half as many keys in the way.
+    prove count_between(board, low, key) + count_between(board, key, high)
+      < count_between(board, low, high)
+    spec in_the_way /= 2
+    if count_between(board, low, key) < count_between(board, key, high) {
+      high = key
+    } else {
+      low = key
+    }
+  }
+}
+
+spec fn longer_size(a: SortKey?, b: SortKey?) -> Int { max(a?.size else 0, b?.size else 0) }
+
+fn count_between(board: Board, low: SortKey?, high: SortKey?) -> Size {
+  board.cards.count((_, card) => is_between(card.key, low, high))
+}
+
+fn is_between(key: SortKey, low: SortKey?, high: SortKey?) -> Bool {
+  is_after(key, low) and if high is some(end) { key < end } else { true }
 }
 
 fn last_key(board: Board, column: Str) -> SortKey? {

@@ -43,6 +43,7 @@ fn stem_between(low: [u8], high: [u8]) -> List<u8> {
 
     // Once the stem has dropped below `high`, nothing that's added can lift it above.
     invariant if not follows_high { is_apart(stem, high) }
+    decreases max(low.size, high.size) - stem.size
 
     floor = low.get(stem.size) else dot
     ceiling = if follows_high { high[stem.size] } else { 'z' + 1 }

@@ -42,8 +42,9 @@ test "a day's report has every card and lost move once, in order" (seed: Int) {
 }
 
 test "a seed repeats its day, which has crashes, shortenings and lost moves" {
-  text = report(Workday {}.run(settings(7)))
-  expect text == report(Workday {}.run(settings(7))) and text != report(Workday {}.run(settings(8)))
+  day = Workday { steps: 1000 }
+  text = report(day.run(settings(7)))
+  expect text == report(day.run(settings(7))) and text != report(day.run(settings(8)))
   expect text.contains(" lost to ")
   expect not text.contains(" 0 crashes") and not text.contains("shortened 0 times")
 }
