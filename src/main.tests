@@ -45,6 +45,15 @@ test "a mistake in a script is reported with its line" with scenarios {
   })
 }
 
+test "a line may end in a carriage return, even after a comment" with scenarios {
+  with_tool(() => {
+    script = "devices ann\nann: add column todo  # first\rann: add card docs to todo\n"
+    ran = run_command("run -", input: script)
+    expect ran.exit_code == 0 and ran.stdout.contains("\n  todo      docs  n0        2\n")
+    expect run_command("run -", input: script.replace("\n", "\r")) == ran
+  })
+}
+
 test "a missing file or an option that's out of range exits with 2" with scenarios {
   with_tool(() => {
     expect run_command("run x")
