@@ -36,6 +36,29 @@ test "every kind of line is read" {
   ]
 }
 
+table LineEnd | text: Str {
+  lf          | "\n"
+  cr_lf       | "\r\n"
+  cr          | "\r"
+}
+
+test "each line is one step with its own number, however the lines end" (
+  lines: List<(LineEnd, Bool)>,
+) {
+  var text = "devices ann"
+  for at, (end_before, has_comment) in lines {
+    text.add("{end_before.text}ann: add column c{at}")
+    if has_comment { text.add(" # a comment") }
+  }
+
+  script = parse(text)
+  expect script.devices == ["ann"]
+  expect script.steps.size == lines.size
+  for at, (line, step) in script.steps {
+    expect line == at + 2 and step == :act(0, :add_column("c{at}"))
+  }
+}
+
 fn mistake_in(text: Str) -> Text {
   _ = parse(text) catch mistake { return "{mistake.line}: {mistake.message}" }
   "none"
