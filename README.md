@@ -28,7 +28,7 @@ The same `--seed` gives the same run, and `--help` lists the options. The exit c
 mistake in a script, and 2 for a wrong option or a script that can't be read.
 
 ## Scripts
-Names are single words. A word that starts with `#` begins a comment.
+Names are single words. A word that starts with `#` begins a comment. Lines end in LF, CR LF or CR.
 
 | Line | What it does |
 |-|-|

@@ -21,7 +21,10 @@ type Problem { message: Text }
 // Fails with the first Mistake.
 pub fn parse(text: Str) -> Script {
   var script = Script { devices: [], steps: [] }
-  for index, line in text.lines() {
+
+  // `lines` doesn't end a line at a CR alone, and `words` would take that for a space.
+  with_line_feeds = text.replace("\r\n", "\n").replace("\r", "\n")
+  for index, line in with_line_feeds.lines() {
     words = words_before_comment(line)
     if words.is_empty() { continue }
     script.add_line(index + 1, words) catch problem {
