@@ -59,7 +59,12 @@ pub fn Replica.new(device: Size, device_count: Size) -> Replica {
 // Takes an action on this device's screen, or fails with a Refusal.
 pub fn Replica.act(edit self, action: Action, now: Duration) {
   claim if fails { identical(self, old self) }
-  claim if action is :shorten and old @device != designated { fails }
+  claim if action is :shorten { succeeds == (old @device == designated) }
+
+  // Whatever is on this screen can be deleted, except the fallback, and a new column can be added.
+  claim if action is :delete_card(name) { succeeds == (old @board.cards).has(name) }
+  claim if action is :delete_column(name) { succeeds == (old @board.columns).has(name) }
+  claim if action is :add_column(name) { succeeds == is_new_column(old @board, name) }
 
   // A card on this screen, or one with a new name, can be dropped at any spot on it.
   claim if action is :move_card(drop) {
@@ -67,7 +72,7 @@ pub fn Replica.act(edit self, action: Action, now: Duration) {
   }
 
   claim if action is :add_card(drop) {
-    succeeds == (is_new(old @board, drop.card) and is_on_screen(old @board, drop))
+    succeeds == (is_new_card(old @board, drop.card) and is_on_screen(old @board, drop))
   }
 
   // A drop takes effect on its own screen, however wrong anyone's clock is. The card is at its
@@ -110,6 +115,13 @@ pub fn Replica.act(edit self, action: Action, now: Duration) {
       and records(change, action, old @board, @board)
   }
 
+  // It has this device's name, and the time by its clock unless the move that it replaces is later.
+  claim if succeeds {
+    @journal.last() is some(change)
+      and change.stamp.device == old @device
+      and change.stamp.time == max(now, change.replaces?.time else now)
+  }
+
   if action.refusal(@board, @device) is some(refusal) { fail refusal }
   replaces: Stamp? = match action {
     :move_card(drop) => @board.cards[drop.card].stamp
@@ -143,8 +155,12 @@ spec fn records(change: Change, action: Action, before: Board, after: Board) -> 
   }
 }
 
-spec fn is_new(board: Board, card: Text) -> Bool {
+spec fn is_new_card(board: Board, card: Text) -> Bool {
   not board.cards.has(card) and not board.deleted_cards.has(card)
+}
+
+spec fn is_new_column(board: Board, column: Text) -> Bool {
+  column != fallback and not board.columns.has(column) and not board.deleted_columns.has(column)
 }
 
 spec fn is_on_screen(board: Board, drop: Drop) -> Bool {
