@@ -10,6 +10,10 @@ SPEC.md is a brief, so these are decisions that the owner may want to change.
   deleted name can't be used again, and two devices that add the same name have added one card.
 - **What if the designated node is down?** No other takes over. Moves still spread, and keys grow
   until it's back.
+- **How long may a device stay offline?** For ever. So no journal or translation is thrown away, and
+  long runs get slow. With a limit they could be, but a move that came later still would be refused.
+- **How many devices may there be?** Any number, so tens of thousands can use up the machine's memory.
+  A cap would refuse such a run at the start.
 
 ## Rules that must always hold
 1. Every live card is on my board exactly once, in one column.

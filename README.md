@@ -25,7 +25,8 @@ The first of those runs ends with this. Devices that show exactly the same are l
         test: ann's move to done at 4.002s lost to bob's move to todo at 4.003s
 
 The same `--seed` gives the same run, and `--help` lists the options. The exit code is 1 for a
-mistake in a script, and 2 for a wrong option or a script that can't be read.
+mistake in a script, and 2 for a wrong option or a script that can't be read. It's 101 if the output
+can't be written, and 102 if memory runs out.
 
 ## Scripts
 Names are single words. A word that starts with `#` begins a comment. Lines end in LF, CR LF or CR.
@@ -55,8 +56,16 @@ Names are single words. A word that starts with `#` begins a comment. Lines end 
 - **Gossip** (src/nodes.stet). A node saves its change and announces it once. Each second, it asks
   one peer for whatever it lacks.
 
-Journals and translations are never thrown away, so memory grows with a run. A day with 10,000 cards,
-5 devices and 50,000 steps takes about 40 seconds and 340 MB.
+## What large runs cost
+A day with 10,000 cards, 5 devices and 50,000 steps takes about 40 seconds and 290 MB. In these
+cases, twice the size takes four times as long, or more:
+
+| Case | Why | Measured |
+|-|-|-|
+| A long day | Journals are kept for good, and each crash, restart and shortening copies one. | 1 s for 50,000 steps, 14 s for 200,000 |
+| Many devices | Each keeps a count for every other. | 30 s and 550 MB for 4,000 |
+| Many missed shortenings | A late key goes through each, and grows with each. | 13 s for 100 moves that missed 8,000 |
+| Many drops in one gap while offline | Keys grow, and each drop compares them all. | 1 s for 3,000 drops, 24 s for 10,000 |
 
 ## What's proved
 The numbers are those of the rules in NOTES.md. The proofs are about calls that return, so they don't
@@ -74,7 +83,12 @@ rule out a panic or a loop that never ends.
   names. Two cards that one screen shows are in the same order on any device that has applied all of
   that screen's changes, unless one of the two has been moved again or deleted.
 - **Keys.** Two cards that different devices dropped never have the same key, however many digits the
-  devices' numbers have, and whichever shortenings each had seen.
+  devices' numbers have, and whichever shortenings each had seen. The key that's chosen for a drop is
+  only long if one in its own column is. Beyond that key's length, it may take a letter and the
+  device's number, and as much again each time that the board's cards double.
+- **Actions.** Any card or column on the screen can be deleted, except the fallback, and a column with
+  a new name can be added. The designated node can always shorten keys, and no other can. A change is
+  stamped with its device, and with that device's time unless the move that it replaces is later.
 - **Agreement (5).** Two devices that have applied the same changes show the same board and list the
   same lost moves, in whatever order the changes came. No change is applied twice. Each card that
   nobody deleted is where its move with the greatest stamp put it.
