@@ -1,19 +1,9 @@
 # Notes
 
 ## Open questions
-SPEC.md is a brief, so these are decisions that the owner may want to change.
-
-- **Which of two competing moves wins?** The one that was made later, by its device's clock, and not
-  the one that arrives later. On a tie, the device that's listed later wins.
-- **Does deleting a card beat a move of it?** Yes, even a later one. The move is reported as lost.
-- **What makes two cards, or two columns, the same?** Their name, as with a ticket number. So a
-  deleted name can't be used again, and two devices that add the same name have added one card.
-- **What if the designated node is down?** No other takes over. Moves still spread, and keys grow
-  until it's back.
-- **How long may a device stay offline?** For ever. So no journal or translation is thrown away, and
-  long runs get slow. With a limit they could be, but a move that came later still would be refused.
-- **How many devices may there be?** Any number, so tens of thousands can use up the machine's memory.
-  A cap would refuse such a run at the start.
+- **Should the message for an unknown action list the drags?** It doesn't, since a script without
+  drags has to print what it did before them. A line that starts with `drag` or `add cards` and can't
+  be read gets a list of the drags.
 
 ## Rules that must always hold
 1. Every live card is on my board exactly once, in one column.
@@ -24,8 +14,21 @@ SPEC.md is a brief, so these are decisions that the owner may want to change.
 6. A move never just vanishes: it stands, is replaced by someone who saw it, or is reported as lost.
    That holds even if my device crashes.
 7. A card goes exactly where I drop it, and no other card moves.
+8. Cards that I drag together stay together and in order on every screen, until they're moved or
+   deleted. Only a card dropped by someone who had seen the drag can come between them, however often
+   keys are shortened, and in the fallback column too.
+9. A device has all of a drag or none, whatever is lost or crashes.
+
+Rules 1 to 7 hold for each card of a drag.
 
 ## Other rules
+- Of two competing moves, the one that was made later by its device's clock wins, and not the one that
+  arrives later.
+- Deleting a card beats a move of it, even a later one. The move is reported as lost.
+- A card or a column is its name. So a deleted name can't be used again, and two devices that add the
+  same name have added one card.
+- If the designated node is down, no other takes over. Moves still spread, and keys grow until it's back.
+- A device may stay offline for ever, and there may be any number of devices.
 - A move is lost if it no longer stands, and nobody who saw it there moved or deleted the card. It's
   listed against the card's next move, or its first deletion if there's none. It stays listed when the
   card moves on, unless a late change shows that someone had seen it there and replaced it after all.
@@ -33,10 +36,26 @@ SPEC.md is a brief, so these are decisions that the owner may want to change.
   takes that move's time. Of two moves with one time, the one at the end of the longer chain of such
   moves wins, and only if those are equal, the device that's listed later.
 - A move is to a position and not to a neighbor, so it stays put if the neighbor is moved meanwhile.
-- Cards that different devices drop in the same gap are ordered by their keys, and may interleave.
+- Cards that different devices drop one by one in the same gap are ordered by their keys, and may
+  interleave. Two drags into one gap may land either way round, the same on every device.
+- A drag is one action, with one time. It beats every move that its screen showed for its cards, so if
+  its clock is behind, it takes the time of the latest of those, and continues that one's chain.
+- Otherwise each card of a drag competes alone. One that's moved later or deleted leaves, and the rest
+  keep their order. Moving one card of a drag replaces only that card's move.
+- Each card of a drag that loses gets its own lost move, in the drag's order.
+- A range, or a deleted column's cards, are those on the screen at the time. A card that someone else
+  puts there meanwhile isn't taken along.
+- A drag is refused whole, when the script gets to it, and the message is about its first fault. That's
+  for whatever would refuse one of its cards alone, an empty list, a name that's listed twice, `after`
+  one of the dragged cards, a range whose ends are in different columns or whose first is below its
+  last, or a column from which no card on the screen has fallen.
+- On a new board, a drag of 1,000 cards gives keys of at most 20 characters before any shortening. A
+  drag of 10,000 takes a second or so.
+- `--drags` applies to a day's steps, and not to the cards that it starts with. A list that it makes up
+  has up to a dozen cards.
 - Columns are shown from the oldest to the newest, and then the fallback. They can't be reordered.
 - Cards can be dragged into the fallback, within it and out of it. Those that fell there from one
-  column keep their order, and may interleave with another's.
+  column keep their order, and may interleave with another's as far as rule 8 allows.
 - The designated node looks for overgrown keys once a second. A key that's no longer than a fresh one
   would be isn't overgrown, whatever `--max-key` says.
 - A crash loses what a device has heard from others in the last second, until it asks again.
