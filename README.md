@@ -24,6 +24,9 @@ The first of those runs ends with this. Devices that show exactly the same are l
       Lost moves:
         test: ann's move to done at 4.002s lost to bob's move to todo at 4.003s
 
+With `--brief`, either command shows just the order. The heading is `== Boards ==`, and each column
+gets one line, such as `todo: test design docs ship`, in place of the table and its key lengths.
+
 The same `--seed` gives the same run, and `--help` lists the options. The exit code is 1 for a
 mistake in a script, and 2 for a wrong option or a script that can't be read. It's 101 if the output
 can't be written, and 102 if memory runs out.

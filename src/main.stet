@@ -3,7 +3,7 @@ import cli
 import io
 import system
 import ./network { Conditions, Delay, LossPercent }
-import ./report { report }
+import ./report { Detail, report }
 import ./scripts { Mistake }
 import ./simulation { Settings }
 import ./workday { Workday }
@@ -17,6 +17,7 @@ data Options {
   loss: LossPercent = 20,    // how many packets in a hundred are lost
   max_delay: Delay = 500ms,  // the longest that a packet takes
   max_key: KeySize = 8,      // keys are shortened when one is longer than this
+  brief: Bool,               // print each column on one line, without keys
   command: Command,
 }
 
@@ -33,11 +34,15 @@ fn Options.settings(self) -> Settings {
   Settings { seed: @seed, conditions, max_key_size: @max_key }
 }
 
-fn run_script(file: cli.FileOrDash, settings: Settings) -> u8 {
+fn Options.detail(self) -> Detail {
+  if @brief { :brief } else { :full }
+}
+
+fn run_script(file: cli.FileOrDash, settings: Settings, detail: Detail) -> u8 {
   bytes = io.reader_or_stdin(file.path()).read_all() catch e { return complain(2, "{e}") }
   text = bytes.utf8() else return complain(2, "the script isn't UTF-8")
   script = scripts.parse(text) catch mistake { return complain_of(mistake) }
-  script.run(settings, shown => print(shown)) catch mistake { return complain_of(mistake) }
+  script.run(settings, detail, shown => print(shown)) catch mistake { return complain_of(mistake) }
   0
 }
 
@@ -54,9 +59,9 @@ fn complain(exit_code: u8, message: Str) -> u8 {
 fn main() -> u8 {
   options = cli.read<Options>("cards") catch e { return cli.report(e) }
   match options.command {
-    :run(file) => run_script(file, options.settings())
+    :run(file) => run_script(file, options.settings(), options.detail())
     :random(day) => {
-      print(report(day.run(options.settings())))
+      print(report(day.run(options.settings()), options.detail()))
       0
     }
   }

@@ -82,3 +82,32 @@ test "a random day ends with all its devices showing one board" with scenarios {
     expect run_command("random --devices 0").exit_code == 2
   })
 }
+
+test "--brief shortens every report of both commands" with scenarios {
+  with_tool(() => {
+    ran = run_command("run train.txt --brief")
+    expect ran.exit_code == 0 and ran.stdout.count("== Boards ==\n") == 2
+    expect ran.stdout.ends_with("""
+
+      office, ann, bob
+        todo: test design docs ship
+        done:
+        unsorted: build
+        Lost moves:
+          test: ann's move to done at 4.002s lost to bob's move to todo at 4.003s
+
+      """)
+    expect run_command("random --brief --devices 2 --cards 5 --steps 0").stdout == """
+      == Boards ==
+
+      office, device1
+        todo: card4
+        doing: card1 card5
+        review: card2
+        done: card3
+        unsorted:
+        Lost moves: none
+
+      """
+  })
+}

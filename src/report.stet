@@ -5,17 +5,22 @@ import ./conflicts { LostMove, lost_moves }
 import ./simulation { Device, Simulation }
 import ./sort_keys { key_text }
 
+// A brief report leaves out the keys, the time and the network's counts.
+pub type Detail = full | brief
+
 // Devices that have exactly the same to show are listed together.
-pub fn report(simulation: Simulation) -> Text {
+pub fn report(simulation: Simulation, detail: Detail = :full) -> Text {
   var screens = Map<Text, List<Text>>()
   for device in simulation.devices {
     label = if device.is_online { "{device.name}" } else { "{device.name} (offline)" }
-    screens.get_or_insert(screen(device, simulation.devices), []).push(label)
+    screens.get_or_insert(screen(device, simulation.devices, detail), []).push(label)
   }
 
-  network = simulation.network
-  var text = "== At {simulation.now}: {network.sent.with_noun("packet", "packets")} sent, "
-  text.add("{network.lost} lost, {simulation.crashes.with_noun("crash", "crashes")} ==\n")
+  var text: Text = match detail {
+    :full => "== {progress(simulation)} ==\n"
+    :brief => "== Boards ==\n"
+  }
+
   for body, labels in screens {
     text.add("\n{labels.join(", ")}\n")
     for line in body.lines() { text.add("  {line}\n") }
@@ -24,12 +29,33 @@ pub fn report(simulation: Simulation) -> Text {
   text
 }
 
-fn screen(device: Device, devices: [Device]) -> Text {
+fn progress(simulation: Simulation) -> Text {
+  network = simulation.network
+  "At {simulation.now}: {network.sent.with_noun("packet", "packets")} sent, "
+    + "{network.lost} lost, {simulation.crashes.with_noun("crash", "crashes")}"
+}
+
+fn screen(device: Device, devices: [Device], detail: Detail) -> Text {
   node = device.node() else return "Crashed\n"
-  var text = card_table(node.replica.board) + key_lengths(node.replica.board)
+  var text = match detail {
+    :full => card_table(node.replica.board) + key_lengths(node.replica.board)
+    :brief => column_lines(node.replica.board)
+  }
+
   lost = lost_moves(node.replica.journal)
   text.add(if lost.is_empty() { "Lost moves: none\n" } else { "Lost moves:\n" })
   for each in lost { text.add("  {describe_loss(each, devices)}\n") }
+  text
+}
+
+fn column_lines(board: Board) -> Text {
+  var text = ""
+  for column in board.view() {
+    text.add("{column.name}:")
+    for card in column.cards { text.add(" {card}") }
+    text.add("\n")
+  }
+
   text
 }
 

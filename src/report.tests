@@ -53,3 +53,26 @@ test "a report has keys, their lengths, fallen cards and both kinds of lost move
 
     """
 }
+
+test "a brief report lists devices together even if their keys differ" {
+  var simulation = perfect_network()
+  for column in ["todo", "done"] { simulation.act(0, :add_column(column)) }
+  for card in ["a", "b"] { simulation.act(0, add(card, "todo")) }
+  simulation.trigger(1, :offline)
+  simulation.trigger(2, :crash)
+  simulation.act(0, :shorten)
+  expect report(simulation).contains("\nann (offline)\n")
+  expect report(simulation, :brief) == """
+    == Boards ==
+
+    office, ann (offline)
+      todo: a b
+      done:
+      unsorted:
+      Lost moves: none
+
+    bob
+      Crashed
+
+    """
+}

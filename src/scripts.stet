@@ -2,7 +2,7 @@
 import time
 import ./actions { Action, Drop, Refusal }
 import ./drops { Spot }
-import ./report { report }
+import ./report { Detail, report }
 import ./simulation { Event, IsDown, Settings, Simulation }
 
 pub type Step =
@@ -109,7 +109,7 @@ fn parse_spot(words: [Str]) -> Spot {
 
 // Passes `show` a report for each show step, and one at the end. Fails with a Mistake at the first
 // action that its device can't take.
-pub fn Script.run<E>(self, settings: Settings, show: fn(Str) fails E) {
+pub fn Script.run<E>(self, settings: Settings, detail: Detail, show: fn(Str) fails E) {
   var simulation = Simulation(@devices, settings)
   for (line, step) in @steps {
     match step {
@@ -124,9 +124,9 @@ pub fn Script.run<E>(self, settings: Settings, show: fn(Str) fails E) {
       :trigger(device, event) => simulation.trigger(device, event)
       :wait(length) => simulation.wait(length)
       :sync => simulation.sync()
-      :show => show(report(simulation) + "\n")
+      :show => show(report(simulation, detail) + "\n")
     }
   }
 
-  show(report(simulation))
+  show(report(simulation, detail))
 }
