@@ -89,15 +89,19 @@ spec fn has_deletions_of(board: Board, journal: [Frozen<Change>]) -> Bool {
 // Each card that has been moved and not deleted is where its move with the greatest stamp put it.
 spec fn has_latest_moves_of(board: Board, journal: [Frozen<Change>]) -> Bool {
   (every name, card in board.cards {
-    card.move.card == name and any change in journal {
-      change.stamp == card.stamp and change.effect == :move(card.move)
-    }
+    card.move.card == name
+      and any change in journal { change.stamp == card.stamp and has_move(change, card.move) }
   })
     and every change in journal {
-      if change.effect is :move(move) and not board.deleted_cards.has(move.card) {
-        board.cards.get(move.card) is some(card) and change.stamp <= card.stamp
+      if change.effect is :moves(moves) {
+        every move in moves { is_settled_by(board, move.card, change.stamp) }
       }
     }
+}
+
+// The card has been deleted, or is where a move with this stamp or a greater one put it.
+spec fn is_settled_by(board: Board, name: Text, stamp: Stamp) -> Bool {
+  board.deleted_cards.has(name) or (board.cards.get(name) is some(card) and stamp <= card.stamp)
 }
 
 // Each column that has been added and not deleted has the least stamp that it was added with.

@@ -26,6 +26,9 @@ pub data Move {
   epoch: Size,  // how many times the keys had been shortened, as far as its device knew
 }
 
+// The moves of one drag share their stamp, so it takes the card as well to tell which is meant.
+pub data MoveId { card: Text, stamp: Stamp }
+
 // The move that put a card where it is, and what that move's key has since been translated to.
 pub data Card { move: Move, stamp: Stamp, key: SortKey }
 
@@ -112,6 +115,30 @@ pub fn Board.place(edit self, move: Move, stamp: Stamp) {
   }
 
   @cards[move.card] = Card { move, stamp, key }
+}
+
+// Applies the moves of one change. Each wins or loses by itself.
+pub fn Board.place_all(edit self, moves: [Move], stamp: Stamp) {
+  proved require has_each_card_once(moves)
+  claim every move in moves {
+    if (old self).is_beaten(move.card, stamp) {
+      @cards.get(move.card) == (old @cards).get(move.card)
+    } else {
+      @cards.get(move.card) is some(card) and card.move == move and card.stamp == stamp
+    }
+  }
+
+  claim every other: Text {
+    moves.any(move => move.card == other) or @cards.get(other) == (old @cards).get(other)
+  }
+
+  for move in moves { @place(move, stamp) }
+}
+
+pub spec fn has_each_card_once(moves: [Move]) -> Bool {
+  every j in 0..moves.size {
+    every i in 0..j { moves[i].card != moves[j].card }
+  }
 }
 
 fn Board.is_beaten(self, name: Str, stamp: Stamp) -> Bool {

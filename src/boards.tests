@@ -83,3 +83,13 @@ test "a move under the new keys isn't translated again" {
   board.put("c", "todo", "m1", 5, epoch: 1)
   expect board.key_of("c") == "m1" and board.outline() == "todo[a c b] done[] unsorted[]"
 }
+
+test "each of a change's moves wins or loses by itself" {
+  var board = example()
+  board.put("a", "todo", "x2", 9)
+  board.delete_card("b")
+  moves =
+    ["d", "a", "b", "c"].map(card => Move { card, column: "done", key: copy card.bytes, epoch: 0 })
+  board.place_all(moves, at(8))
+  expect board.outline() == "todo[a] done[c d] unsorted[]"
+}

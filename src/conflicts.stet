@@ -1,7 +1,7 @@
 // Finds the moves that lost to competing ones. The answer depends only on which changes a journal
 // has, and not on their order, so devices agree on it.
-import ./boards { Move, Stamp }
-import ./replicas { Change, Replica, has_heard_all, is_in_sequence, stamps_differ }
+import ./boards { Move, MoveId, Stamp }
+import ./replicas { Change, Replica, has_heard_all, has_move, is_in_sequence, stamps_differ }
 
 part proofs/conflicts
 
@@ -12,77 +12,61 @@ pub data LostMove { move: Move, stamp: Stamp, winner: Frozen<Change> }
 type History { moves: List<Frozen<Change>> = [], deletions: List<Frozen<Change>> = [] }
 
 // Returns the moves that no longer stand, though nobody who saw one there moved or deleted its
-// card. They're in the order of their stamps.
+// card. They're in the order of their stamps, and those of one drag are in the drag's order.
 pub fn lost_moves(journal: [Frozen<Change>]) -> List<LostMove> {
   proved require is_in_sequence(journal)
 
   // Every move that lost is listed.
   claim every change in journal {
-    if has_lost(journal, change) { lists(result, change.stamp) }
+    every move in moves_of(change) {
+      if has_lost(journal, move.card, change.stamp) { lists(result, move.card, change.stamp) }
+    }
   }
 
   // No other is, and each is listed against what it lost to.
   claim every lost in result { is_true_report(journal, lost) }
 
   claim every j in 0..result.size {
-    every i in 0..j { result[i].stamp < result[j].stamp }
+    every i in 0..j { is_listed_before(result[i], result[j]) }
   }
 
-  replaced = Set.of(journal.filter_map(change => change.replaces))
+  replaced = Set.of(journal.flat_map(change => change.replaces))
+  in_order = journal.sorted_by(change => change.stamp)
+  proof sorted_stamps_ascend(journal, in_order)
+  by_card = histories(in_order)
   var lost = List<LostMove>()
-  by_card = histories(journal)
-  for card, history in by_card {
-    invariant every each in lost {
-      is_true_report(journal, each) and not _rest.has(each.move.card)
-    }
-
-    invariant has_no_repeats(lost)
-    invariant every change in journal {
-      if change.effect is :move(move) and not _rest.has(move.card) and has_lost(journal, change) {
-        lists(lost, change.stamp)
-      }
-    }
-
-    spec earlier = lost
-    prove is_history_of(history, card, journal)
-    for at, change in history.moves {
-      invariant earlier.is_prefix_of(lost) and has_no_repeats(lost)
-      invariant every each in lost { is_true_report(journal, each) }
-      invariant every i in earlier.size..lost.size {
-        lost[i].move.card == card
-          and every later in at..history.moves.size { lost[i].stamp < history.moves[later].stamp }
-      }
-
-      invariant every done in 0..at {
-        if has_lost(journal, history.moves[done]) { lists(lost, history.moves[done].stamp) }
-      }
-
-      :move(move) = change.effect else panic("a history's moves are all moves")
-      if replaced.has(change.stamp) { continue }
-
-      // Had the next move's device seen this one, it would have shown it, and so replaced it.
-      winner = history.moves.get(at + 1) else history.deletions.first() else continue
+  for change in in_order {
+    :moves(dropped) = change.effect else continue
+    for move in dropped {
+      if replaced.has(MoveId { card: move.card, stamp: change.stamp }) { continue }
+      winner = by_card[move.card].winner_over(change.stamp) else continue
       lost.push(LostMove { move, stamp: change.stamp, winner })
     }
   }
 
-  lost.sort_by(each => each.stamp)
   lost
 }
 
-// Groups changes by their card, in the order of their stamps.
-fn histories(journal: [Frozen<Change>]) -> Map<Text, History> {
-  proved require is_in_sequence(journal)
-  claim has_histories_of(result, journal)
+// Had the next move's device seen the move with this stamp, it would have shown it, and so replaced
+// it.
+fn History.winner_over(self, stamp: Stamp) -> Frozen<Change>? {
+  next = @moves.partition_point(change => change.stamp <= stamp)
+  @moves.get(next) else @deletions.first()
+}
 
-  in_order = journal.sorted_by(change => change.stamp)
+// Groups changes by their cards, and keeps their order.
+fn histories(in_order: [Frozen<Change>]) -> Map<Text, History> {
+  proved require ascends(in_order)
+  claim has_histories_of(result, in_order)
+
   var by_card = Map<Text, History>()
-  proof sorted_stamps_ascend(journal, in_order)
   for at, change in in_order {
     invariant has_histories_of(by_card, in_order[..at])
 
     match change.effect {
-      :move(move) => by_card.get_or_insert(move.card, History {}).moves.push(change)
+      :moves(dropped) => for move in dropped {
+        by_card.get_or_insert(move.card, History {}).moves.push(change)
+      }
       :delete_card(card) => by_card.get_or_insert(card, History {}).deletions.push(change)
       :add_column(_) | :delete_column(_) | :shorten(_) => {}
     }
@@ -94,13 +78,14 @@ fn histories(journal: [Frozen<Change>]) -> Map<Text, History> {
 // A move never just vanishes. It's on the board, someone who saw it there replaced it, or it's
 // listed as lost. A move that's listed is neither of the others.
 pub proof fn no_move_vanishes(replica: Replica, change: Frozen<Change>, move: Move) {
-  require replica.journal.has(change), change.effect == :move(move)
+  require replica.journal.has(change), has_move(change, move)
 
   spec stands = replica.board.cards.get(move.card) is some(card)
     and card.stamp == change.stamp
     and card.move == move
-  spec was_replaced = is_replaced(replica.journal, change.stamp)
-  claim lists(lost_moves(replica.journal), change.stamp) == (not stands and not was_replaced)
+  spec was_replaced = is_replaced(replica.journal, move.card, change.stamp)
+  claim lists(lost_moves(replica.journal), move.card, change.stamp)
+    == (not stands and not was_replaced)
 
   stamps_differ(replica.journal)
 }
@@ -113,28 +98,35 @@ pub proof fn same_changes_give_same_lost_moves(a: Replica, b: Replica) {
 
   lists_all_of(a.journal, b.journal)
   lists_all_of(b.journal, a.journal)
-  same_members_sorted(lost_moves(a.journal), lost_moves(b.journal), (x, y) => x.stamp < y.stamp)
+  same_members_sorted(
+    lost_moves(a.journal),
+    lost_moves(b.journal),
+    (x, y) => is_listed_before(x, y),
+  )
 }
 
-pub spec fn lists(report: [LostMove], stamp: Stamp) -> Bool {
-  any lost in report { lost.stamp == stamp }
+pub spec fn lists(report: [LostMove], card: Text, stamp: Stamp) -> Bool {
+  any lost in report { lost.move.card == card and lost.stamp == stamp }
 }
 
-pub spec fn has_lost(journal: [Frozen<Change>], change: Change) -> Bool {
-  change.effect is :move(move) and not is_replaced(journal, change.stamp) and any other in journal {
-    deletes(other, move.card) or (moves(other, move.card) and change.stamp < other.stamp)
+// A drag's keys ascend in the order of its cards.
+pub spec fn is_listed_before(a: LostMove, b: LostMove) -> Bool {
+  a.stamp < b.stamp or (a.stamp == b.stamp and a.move.key < b.move.key)
+}
+
+pub spec fn has_lost(journal: [Frozen<Change>], card: Text, stamp: Stamp) -> Bool {
+  not is_replaced(journal, card, stamp) and any other in journal {
+    deletes(other, card) or (moves(other, card) and stamp < other.stamp)
   }
 }
 
-pub spec fn is_replaced(journal: [Frozen<Change>], stamp: Stamp) -> Bool {
-  any change in journal { change.replaces == stamp }
+pub spec fn is_replaced(journal: [Frozen<Change>], card: Text, stamp: Stamp) -> Bool {
+  any change in journal { change.replaces.has(MoveId { card, stamp }) }
 }
 
 pub spec fn is_true_report(journal: [Frozen<Change>], lost: LostMove) -> Bool {
-  (any change in journal {
-    change.stamp == lost.stamp and change.effect == :move(lost.move)
-  })
-    and not is_replaced(journal, lost.stamp)
+  (any change in journal { change.stamp == lost.stamp and has_move(change, lost.move) })
+    and not is_replaced(journal, lost.move.card, lost.stamp)
     and journal.has(lost.winner)
     and is_winner(journal, lost)
 }
@@ -155,7 +147,11 @@ spec fn is_winner(journal: [Frozen<Change>], lost: LostMove) -> Bool {
 }
 
 spec fn moves(change: Change, card: Text) -> Bool {
-  change.effect is :move(move) and move.card == card
+  any move in moves_of(change) { move.card == card }
+}
+
+spec fn moves_of(change: Change) -> [Move] {
+  if change.effect is :moves(all) { all } else { [] }
 }
 
 spec fn deletes(change: Change, card: Text) -> Bool {

@@ -4,7 +4,8 @@
 // before its column, or before the translations that its key was made under.
 import ./actions { Action, Drop, designated }
 import ./boards {
-  Board, Move, Stamp, equal_boards_look_alike, fallback, is_above, late_moves_keep_their_place,
+  Board, Move, MoveId, Stamp, equal_boards_look_alike, fallback, has_each_card_once, is_above,
+  late_moves_keep_their_place,
 }
 import ./drops { is_at_spot, key_for_drop }
 import ./sort_keys { maker_of }
@@ -18,18 +19,33 @@ pub type Version = List<Size>
 pub type Effect =
   | add_column(Text)
   | delete_column(Text)
-  | move(Move)
+  | moves(List<Move>)  // of the cards that were dropped together, from the top down
   | delete_card(Text)
   | shorten(Frozen<Translation>)
 
 pub type Change {
   pub readonly stamp: Stamp,
-  pub readonly seen: Version,     // what its device had applied before it
-  pub readonly replaces: Stamp?,  // the move that had put its card where that device showed it
+  pub readonly seen: Version,           // what its device had applied before it
+  pub readonly replaces: List<MoveId>,  // what had put its cards where that device showed them
   pub readonly effect: Effect,
 }
   claim if @effect is :shorten(_) { @stamp.device == designated }
-  claim if @effect is :move(move) { maker_of(move.key) == @stamp.device }
+  claim if @effect is :moves(moves) {
+    is_one_run(moves) and every move in moves { maker_of(move.key) == @stamp.device }
+  }
+
+// The moves put different cards in one column, each below the one before it.
+pub spec fn is_one_run(moves: [Move]) -> Bool {
+  moves.size > 0 and has_each_card_once(moves) and every j in 0..moves.size {
+    every i in 0..j {
+      moves[i].column == moves[j].column and moves[i].key < moves[j].key
+    }
+  }
+}
+
+pub spec fn has_move(change: Change, move: Move) -> Bool {
+  change.effect is :moves(moves) and moves.has(move)
+}
 
 pub type Replica {
   pub readonly device: Size,
@@ -115,18 +131,18 @@ pub fn Replica.act(edit self, action: Action, now: Duration) {
       and records(change, action, old @board, @board)
   }
 
-  // It has this device's name, and the time by its clock unless the move that it replaces is later.
+  // It has this device's name, and the time by its clock unless a move that it replaces is later.
   claim if succeeds {
     @journal.last() is some(change)
       and change.stamp.device == old @device
-      and change.stamp.time == max(now, change.replaces?.time else now)
+      and is_latest_of(change.stamp.time, now, change.replaces)
   }
 
   if action.refusal(@board, @device) is some(refusal) { fail refusal }
-  replaces: Stamp? = match action {
-    :move_card(drop) => @board.cards[drop.card].stamp
-    :delete_card(name) => @board.cards[name].stamp
-    :add_column(_) | :delete_column(_) | :add_card(_) | :shorten => none
+  replaces: List<MoveId> = match action {
+    :move_card(drop) => [@shown_move(drop.card)]
+    :delete_card(name) => [@shown_move(name)]
+    :add_column(_) | :delete_column(_) | :add_card(_) | :shorten => []
   }
 
   stamp = @next_stamp(now, replaces)
@@ -144,15 +160,33 @@ spec fn records(change: Change, action: Action, before: Board, after: Board) -> 
     :add_card(drop) | :move_card(drop) => after.cards.get(drop.card) is some(card)
       and card.move.card == drop.card
       and card.move.column == drop.column
-      and change.effect == :move(card.move)
+      and change.effect == :moves([card.move])
       and change.stamp == card.stamp
-      and change.replaces == before.cards.get(drop.card)?.stamp
+      and are_shown_moves(change.replaces, [drop.card], before)
     :delete_card(name) =>
-      change.effect == :delete_card(name) and change.replaces == before.cards.get(name)?.stamp
-    :add_column(name) => change.effect == :add_column(name) and change.replaces is none
-    :delete_column(name) => change.effect == :delete_column(name) and change.replaces is none
-    :shorten => change.effect is :shorten(_) and change.replaces is none
+      change.effect == :delete_card(name) and are_shown_moves(change.replaces, [name], before)
+    :add_column(name) => change.effect == :add_column(name) and change.replaces.is_empty()
+    :delete_column(name) => change.effect == :delete_column(name) and change.replaces.is_empty()
+    :shorten => change.effect is :shorten(_) and change.replaces.is_empty()
   }
+}
+
+// These are the moves that the board shows for those cards, and no others.
+spec fn are_shown_moves(ids: [MoveId], names: [Text], board: Board) -> Bool {
+  (every id in ids {
+    names.has(id.card) and board.cards.get(id.card)?.stamp == id.stamp
+  })
+    and every name in names {
+      if board.cards.has(name) {
+        any id in ids { id.card == name }
+      }
+    }
+}
+
+spec fn is_latest_of(time: Duration, now: Duration, replaces: [MoveId]) -> Bool {
+  now <= time
+    and (every id in replaces { id.stamp.time <= time })
+    and (time == now or any id in replaces { id.stamp.time == time })
 }
 
 spec fn is_new_card(board: Board, card: Text) -> Bool {
@@ -170,11 +204,15 @@ spec fn is_on_screen(board: Board, drop: Drop) -> Bool {
     }
 }
 
-fn Replica.next_stamp(self, now: Duration, replaces: Stamp?) -> Stamp {
-  claim if replaces is some(earlier) { earlier < result }
+fn Replica.shown_move(self, card: Str) -> MoveId {
+  MoveId { card, stamp: @board.cards[card].stamp }
+}
+
+fn Replica.next_stamp(self, now: Duration, replaces: [MoveId]) -> Stamp {
+  claim every id in replaces { id.stamp < result }
 
   stamp = Stamp { time: now, device: @device, number: @version[@device] }
-  if replaces is some(earlier) and now <= earlier.time {
+  if replaces.map(id => id.stamp).max() is some(earlier) and now <= earlier.time {
     return Stamp { ..stamp, time: earlier.time, step: earlier.step + 1 }
   }
 
@@ -185,7 +223,7 @@ fn Replica.effect_of(self, action: Action) -> Effect {
   match action {
     :add_column(name) => :add_column(name)
     :delete_column(name) => :delete_column(name)
-    :add_card(drop) | :move_card(drop) => :move(@move_for(drop))
+    :add_card(drop) | :move_card(drop) => :moves([@move_for(drop)])
     :delete_card(name) => :delete_card(name)
     :shorten => :shorten(Frozen.of(@board.fresh_keys()))
   }
@@ -222,7 +260,7 @@ fn Replica.apply(edit self, take change: Frozen<Change>) {
   match change.effect {
     :add_column(name) => @board.add_column(name, change.stamp)
     :delete_column(name) => @board.delete_column(name)
-    :move(move) => @board.place(move, change.stamp)
+    :moves(moves) => @board.place_all(moves, change.stamp)
     :delete_card(name) => @board.delete_card(name)
     :shorten(translation) => @board.shorten(translation)
   }

@@ -85,7 +85,12 @@ fn key_lengths(board: Board) -> Text {
 
 fn describe_loss(lost: LostMove, devices: [Device]) -> Text {
   (loser, winner) = (lost.stamp, lost.winner.stamp)
-  rival: Text = if lost.winner.effect is :move(move) { "move to {move.column}" } else { "deletion" }
+  rival: Text = if lost.winner.effect is :moves(moves) {
+    "move to {moves[0].column}"
+  } else {
+    "deletion"
+  }
+
   "{lost.move.card}: {devices[loser.device].name}'s move to {lost.move.column} at {loser.time} "
     + "lost to {devices[winner.device].name}'s {rival} at {winner.time}"
 }

@@ -3,7 +3,7 @@ part of conflicts
 spec fn has_histories_of(by_card: Map<Text, History>, journal: [Frozen<Change>]) -> Bool {
   (every card, history in by_card { is_history_of(history, card, journal) })
     and every change in journal {
-      (if change.effect is :move(move) { by_card.has(move.card) })
+      (every move in moves_of(change) { by_card.has(move.card) })
         and if change.effect is :delete_card(card) { by_card.has(card) }
     }
 }
@@ -25,12 +25,6 @@ spec fn ascends(changes: [Frozen<Change>]) -> Bool {
   }
 }
 
-spec fn has_no_repeats(report: [LostMove]) -> Bool {
-  every j in 0..report.size {
-    every i in 0..j { report[i].stamp != report[j].stamp }
-  }
-}
-
 proof fn sorted_stamps_ascend(journal: [Frozen<Change>], in_order: [Frozen<Change>]) {
   require is_in_sequence(journal), is_permutation(in_order, journal)
   require every j in 0..in_order.size {
@@ -46,5 +40,5 @@ proof fn lists_all_of(a: [Frozen<Change>], b: [Frozen<Change>]) {
   claim every lost in lost_moves(b) { lost_moves(a).has(lost) }
 
   prove every lost in lost_moves(b) { is_true_report(a, lost) }
-  prove every lost in lost_moves(b) { lists(lost_moves(a), lost.stamp) }
+  prove every lost in lost_moves(b) { lists(lost_moves(a), lost.move.card, lost.stamp) }
 }
