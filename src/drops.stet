@@ -1,5 +1,6 @@
-// Chooses the key for a card that's dropped on a screen.
+// Chooses the keys for cards that are dropped on a screen.
 import ./boards { Board }
+import ./drag_keys { keys_under, label_between }
 import ./sort_keys { SortKey, between, maker_of }
 
 // Where in a column a card is dropped.
@@ -42,13 +43,53 @@ pub fn key_for_drop(board: Board, column: Str, spot: Spot, device: Size) -> Sort
   claim excess <= 0
     or any _, card in board.cards { board.shown_in(card) == column and excess <= card.key.size }
 
-  above: SortKey? = match spot {
+  above = key_above(board, column, spot)
+  free_key(board, above, next_key(board, column, above), device)
+}
+
+// Returns keys that put so many cards side by side at the spot. `number` is that of the device's
+// next change.
+pub fn keys_for_drag(
+  board: Board,
+  column: Str,
+  spot: Spot,
+  count: Size,
+  device: Size,
+  number: Size,
+) -> List<SortKey> {
+  require if spot is :after(name) {
+    board.cards.get(name) is some(card) and board.shown_in(card) == column
+  }
+
+  claim result.size == count
+  claim every key in result {
+    is_at_spot(board, column, spot, key) and maker_of(key) == device
+  }
+
+  claim every j in 0..count {
+    every i in 0..j { result[i] < result[j] }
+  }
+
+  // No card is among them, even one that's in another column and may fall back with them.
+  claim every _, card in board.cards {
+    (every key in result { card.key < key }) or every key in result { key < card.key }
+  }
+
+  above = key_above(board, column, spot)
+  label = label_between(above, next_key(board, column, above), device, number)
+  if board.cards.any((_, card) => card.key.starts_with(label)) {
+    panic("no two changes have the same device and number")
+  }
+
+  keys_under(label, count, device)
+}
+
+fn key_above(board: Board, column: Str, spot: Spot) -> SortKey? {
+  match spot {
     :top => none
     :bottom => last_key(board, column)
     :after(name) => copy board.cards[name].key
   }
-
-  free_key(board, above, next_key(board, column, above), device)
 }
 
 // Avoids the keys in other columns too, since deleting columns brings their cards together, and

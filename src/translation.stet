@@ -26,7 +26,8 @@ pub fn Translation.new(take keys: List<SortKey>) -> Translation {
   Translation { old_keys: keys, fresh_keys }
 }
 
-fn spread_keys(count: Size) -> List<SortKey> {
+// Returns so many ascending keys of one size.
+pub fn spread_keys(count: Size) -> List<SortKey> {
   claim result.size == count
   claim every key in result { key[0] > dot and key.size == width_for(count) }
   claim every key in result { maker_of(key) is none }
@@ -55,7 +56,7 @@ pub fn fresh_key_size(count: Size) -> Size {
 }
 
 // Writes a number in base 26.
-fn letters(number: Int, width: Size) -> List<u8> {
+pub fn letters(number: Int, width: Size) -> List<u8> {
   require number >= 0
   claim result == spelled(number, width)
 
