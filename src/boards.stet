@@ -236,6 +236,19 @@ pub fn Board.shown_in(self, card: Card) -> Str {
   if @columns.has(card.move.column) { card.move.column } else { fallback }
 }
 
+// Whether a card is shown in the fallback, as from this deleted column.
+pub fn Board.has_fallen(self, card: Card, column: Str) -> Bool {
+  card.move.column == column and @shown_in(card) != column
+}
+
+// Whether one card is shown above another, or would be if they were in one column.
+pub fn Board.is_before(self, upper: Text, lower: Text) -> Bool {
+  require @cards.has(upper), @cards.has(lower)
+  claim result == is_above(@cards, upper, lower)
+
+  (@cards[upper].key[..], upper[..]) < (@cards[lower].key[..], lower[..])
+}
+
 // Returns what the screen shows: the columns from the oldest to the newest, and then the fallback.
 pub fn Board.view(self) -> List<Column> {
   // Every live card is shown exactly once, and nothing else is shown.
@@ -297,7 +310,8 @@ fn Board.column_names(self) -> List<Text> {
   names
 }
 
-fn Board.cards_in(self, column: Str) -> List<Text> {
+// Returns the cards that are shown in a column, from the top down.
+pub fn Board.cards_in(self, column: Str) -> List<Text> {
   claim every name: Text {
     result.count_of(name)
       == if @cards.get(name) is some(card) and @shown_in(card) == column { 1 } else { 0 }

@@ -1,4 +1,4 @@
-import ./helpers { add, catch_up, move, outline, three_replicas }
+import ./helpers { add, catch_up, drag, move, outline, three_replicas }
 import ./replicas { Replica }
 
 // Gives the times of each lost move and of what beat it.
@@ -59,4 +59,23 @@ test "two devices that add the same name have made competing moves of one card" 
   bob.act(add("d", "done"), 2s)
   catch_up(edit ann, bob)
   expect losses(ann) == [(1s, 2s)] and outline(ann) == "todo[a b c] done[d] unsorted[]"
+}
+
+test "each card of a drag loses by itself, and is listed in the drag's order" {
+  var (_, ann, bob) = three_replicas()
+  ann.act(drag(:cards(["c", "a", "b"]), "done"), 1s)
+  bob.act(:delete_card("b"), 2s)
+  bob.act(move("c", "todo"), 3s)
+  catch_up(edit bob, ann)
+  expect lost_moves(bob.journal).map(lost => lost.move.card) == ["c", "b"]
+  expect losses(bob) == [(1s, 3s), (1s, 2s)] and outline(bob) == "todo[c] done[a] unsorted[]"
+}
+
+test "moving one card of a drag replaces only that card's move" {
+  var (_, ann, bob) = three_replicas()
+  ann.act(drag(:cards(["a", "b"]), "done"), 1s)
+  ann.act(move("a", "unsorted"), 2s)
+  bob.act(move("b", "todo"), 3s)
+  catch_up(edit bob, ann)
+  expect lost_moves(bob.journal).map(lost => lost.move.card) == ["b"]
 }

@@ -1,8 +1,9 @@
 // Shared by the tests of several modules.
 import random
-import ./actions { Action, Drop }
+import ./actions { Action, Drag, Drop }
 import ./drops { Spot }
 import ./replicas { Replica }
+import ./selections { Selection }
 
 pub fn add(card: Str, column: Str, spot: Spot = :bottom) -> Action {
   :add_card(Drop { card, column, spot })
@@ -10,6 +11,10 @@ pub fn add(card: Str, column: Str, spot: Spot = :bottom) -> Action {
 
 pub fn move(card: Str, column: Str, spot: Spot = :bottom) -> Action {
   :move_card(Drop { card, column, spot })
+}
+
+pub fn drag(selection: Selection, column: Str, spot: Spot = :bottom) -> Action {
+  :drag(Drag { selection, column, spot })
 }
 
 pub fn outline(replica: Replica) -> Text {

@@ -2,12 +2,12 @@
 //
 // A change is only applied after all those that its device had seen. So a move never gets here
 // before its column, or before the translations that its key was made under.
-import ./actions { Action, Drop, designated }
+import ./actions { Action, Drag, Drop, designated }
 import ./boards {
   Board, Move, MoveId, Stamp, equal_boards_look_alike, fallback, has_each_card_once, is_above,
   late_moves_keep_their_place,
 }
-import ./drops { is_at_spot, key_for_drop }
+import ./drops { is_at_spot, key_for_drop, keys_for_drag }
 import ./sort_keys { maker_of }
 import ./translation { Translation }
 
@@ -141,6 +141,8 @@ pub fn Replica.act(edit self, action: Action, now: Duration) {
   if action.refusal(@board, @device) is some(refusal) { fail refusal }
   replaces: List<MoveId> = match action {
     :move_card(drop) => [@shown_move(drop.card)]
+    :drag(Drag { selection: :new_cards(_), .. }) => []
+    :drag(drag) => drag.selection.names(@board).map(name => @shown_move(name))
     :delete_card(name) => [@shown_move(name)]
     :add_column(_) | :delete_column(_) | :add_card(_) | :shorten => []
   }
@@ -163,6 +165,14 @@ spec fn records(change: Change, action: Action, before: Board, after: Board) -> 
       and change.effect == :moves([card.move])
       and change.stamp == card.stamp
       and are_shown_moves(change.replaces, [drop.card], before)
+    :drag(drag) => change.effect is :moves(moves)
+      and are_shown_moves(change.replaces, moves.map(move => move.card), before)
+      and every move in moves {
+        move.column == drag.column
+          and after.cards.get(move.card) is some(card)
+          and card.move == move
+          and card.stamp == change.stamp
+      }
     :delete_card(name) =>
       change.effect == :delete_card(name) and are_shown_moves(change.replaces, [name], before)
     :add_column(name) => change.effect == :add_column(name) and change.replaces.is_empty()
@@ -224,6 +234,7 @@ fn Replica.effect_of(self, action: Action) -> Effect {
     :add_column(name) => :add_column(name)
     :delete_column(name) => :delete_column(name)
     :add_card(drop) | :move_card(drop) => :moves([@move_for(drop)])
+    :drag(drag) => :moves(@moves_for(drag))
     :delete_card(name) => :delete_card(name)
     :shorten => :shorten(Frozen.of(@board.fresh_keys()))
   }
@@ -235,6 +246,18 @@ fn Replica.move_for(self, drop: Drop) -> Move {
 
   key = key_for_drop(@board, drop.column, drop.spot, @device)
   Move { card: drop.card, column: drop.column, key, epoch: @board.translations.size }
+}
+
+fn Replica.moves_for(self, drag: Drag) -> List<Move> {
+  names = drag.selection.names(@board)
+  keys = keys_for_drag(@board, drag.column, drag.spot, names.size, @device, @version[@device])
+  epoch = @board.translations.size
+  List.filled_by(names.size, at => Move {
+    card: names[at],
+    column: drag.column,
+    key: keys[at],
+    epoch,
+  })
 }
 
 // Applies a change that a device of this board made. Returns false if it's a repeat, or has

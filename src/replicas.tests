@@ -1,4 +1,4 @@
-import ./helpers { add, catch_up, move, outline, three_replicas }
+import ./helpers { add, catch_up, drag, move, outline, three_replicas }
 
 test "the later of two competing moves wins on both screens" {
   var (_, ann, bob) = three_replicas()
@@ -71,4 +71,58 @@ test "an action that makes no sense on this screen is refused" {
   expect ann.act(:add_column(each("todo", "done", "unsorted")), 2s) fails :name_used(_)
   expect ann.act(:delete_column("unsorted"), 2s) fails :deletes_fallback
   expect ann.act(:shorten, 2s) fails :not_designated
+}
+
+test "a drag adds cards, or takes a list, a range or a deleted column's cards" {
+  var (_, ann, _) = three_replicas()
+  ann.act(drag(:new_cards(["y", "x"]), "done"), 1s)
+  ann.act(drag(:cards(["c", "x", "a"]), "done", :top), 2s)
+  expect outline(ann) == "todo[b] done[c x a y] unsorted[]"
+
+  ann.act(drag(:range("x", "y"), "todo", :after("b")), 3s)
+  ann.act(drag(:range("b", "b"), "unsorted"), 4s)
+  expect outline(ann) == "todo[x a y] done[c] unsorted[b]"
+
+  for column in ["todo", "done"] { ann.act(:delete_column(column), 5s) }
+  ann.act(:add_column("new"), 6s)
+  ann.act(drag(:fallen("todo"), "new"), 7s)
+  expect outline(ann).starts_with("new[x a y] ")
+}
+
+test "a drag beats every move that its screen showed, even if its clock is behind" {
+  var (office, ann, bob) = three_replicas()
+  office.act(move("a", "done"), 5s)
+  bob.act(move("c", "done"), 9s)
+  catch_up(edit ann, office)
+  catch_up(edit ann, bob)
+  ann.act(drag(:cards(["a", "c", "b"]), "unsorted"), 1s)
+  catch_up(edit bob, ann)
+  expect outline(bob) == "todo[] done[] unsorted[a c b]"
+  expect bob.board.cards.all((_, card) => card.stamp.time == 9s)
+}
+
+test "a drag that makes no sense on this screen is refused whole" {
+  var (_, ann, _) = three_replicas()
+  ann.act(drag(:new_cards(["d", "gone"]), "done"), 1s)
+  ann.act(:delete_card("gone"), 1s)
+  ann.act(add("e", "unsorted"), 1s)
+  before = copy ann
+  expect ann.act(drag(:new_cards(["x", "a"]), "todo"), 2s) fails :name_used("a")
+  expect ann.act(drag(:new_cards(["x", "gone"]), "todo"), 2s) fails :name_used("gone")
+  expect ann.act(drag(:new_cards(["x", "y", "x"]), "todo"), 2s) fails :listed_twice("x")
+  expect ann.act(drag(:new_cards(["x"]), "todo", :after("x")), 2s) fails :no_card("x")
+  expect ann.act(drag(:new_cards([]), "todo"), 2s) fails :empty_list
+  expect ann.act(drag(:cards([]), "todo"), 2s) fails :empty_list
+  expect ann.act(drag(:cards(["a", "gone"]), "todo"), 2s) fails :no_card("gone")
+  expect ann.act(drag(:cards(["a", "b", "b"]), "todo"), 2s) fails :listed_twice("b")
+  expect ann.act(drag(:cards(["a"]), "later"), 2s) fails :no_column("later")
+  expect ann.act(drag(:cards(["a"]), "todo", :after("d")), 2s) fails :not_in_column("d", "todo")
+  expect ann.act(drag(:cards(["a", "d"]), "done", :after("d")), 2s) fails :after_dragged("d")
+  expect ann.act(drag(:range("a", "c"), "todo", :after("b")), 2s) fails :after_dragged("b")
+  expect ann.act(drag(:range("x", "a"), "todo"), 2s) fails :no_card("x")
+  expect ann.act(drag(:range("a", "x"), "todo"), 2s) fails :no_card("x")
+  expect ann.act(drag(:range("a", "d"), "todo"), 2s) fails :range_spans_columns("a", "d")
+  expect ann.act(drag(:range("c", "a"), "done"), 2s) fails :range_reversed("c", "a")
+  expect ann.act(drag(:fallen(each("todo", "unsorted", "x")), "done"), 2s) fails :none_fallen(_)
+  expect ann == before
 }
