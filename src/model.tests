@@ -1,13 +1,15 @@
 // Checks replicas against a model that has no keys, stamps or translations. It only knows what
 // people did, what their clocks said, and what each screen has shown.
 import random
-import ./actions { Action, Drop }
+import ./actions { Action, Drag, Drop }
 import ./boards { Column, Stamp }
 import ./conflicts { lost_moves }
-import ./helpers { add, any_action, catch_up }
+import ./drops { Spot }
+import ./helpers { add, any_action, any_drag, catch_up, drag, move }
 import ./replicas { Replica, Version }
 
-// An action that a device took. Its id is its place in the model's list.
+// An action that a device took. Its id is its place in the model's list. A drag is a drop for each
+// of its cards, all with one number and time.
 data Deed {
   id: Int,
   device: Size,
@@ -29,6 +31,8 @@ fn Deed.drop(self) -> Drop? {
 }
 
 fn Deed.is_in(self, version: Version) -> Bool { @number < version[@device] }
+
+fn Deed.is_with(self, other: Deed) -> Bool { @device == other.device and @number == other.number }
 
 // How a report tells which deed it means.
 data Reported { device: Size, number: Size, time: Duration }
@@ -60,40 +64,93 @@ fn standing(known: [Deed]) -> Map<Text, Int> {
   drops
 }
 
-// Takes an action, and checks that a drop does to the screen what it would do to plain lists.
+// Takes an action, and checks that a drop or a drag does to the screen what it would do to plain
+// lists.
 fn Model.act(edit self, edit replica: Replica, action: Action, now: Duration) {
-  card: Text? = match action {
-    :move_card(drop) => drop.card
-    :delete_card(name) => name
-    else => none
-  }
-
-  saw: Int? = if card is some(name) { standing(@known_to(replica)).get(name) } else { none }
-  (time, chain) = if saw is some(id) and @deeds[id].time >= now {
-    (@deeds[id].time, @deeds[id].chain + 1)
-  } else {
-    (now, 0)
-  }
-
-  (device, knew) = (replica.device, copy replica.version)
+  known = @known_to(replica)
   before = replica.board.view()
-  replica.act(action, now) catch _ { return }
-  @deeds.push(Deed {
-    id: @deeds.size,
-    device,
-    number: knew[device],
-    action,
-    time,
-    chain,
-    saw,
-    knew,
+  (device, knew) = (replica.device, copy replica.version)
+  allowed: List<Action>? = if action is :drag(drag) {
+    @as_drops(drag, before, known)
+  } else {
+    [action]
+  }
+
+  replica.act(action, now) catch _ {
+    if action is :drag(_) { expect allowed is none }
+    expect replica.version == knew
+    return
+  }
+
+  parts = allowed else panic("the drag should have been refused")
+  drops = standing(known)
+  saw: List<Int?> = parts.map(part => match part {
+    :move_card(Drop { card, .. }) | :delete_card(card) => copy drops.get(card)
+    else => none
   })
 
-  if action is :add_card(drop) | :move_card(drop) {
-    expect replica.board.view() == after_drop(before, drop)
+  var time = now, chain = 0
+  for id in saw.filter_map(id => id) {
+    if (@deeds[id].time, @deeds[id].chain) >= (time, chain) {
+      time = @deeds[id].time
+      chain = @deeds[id].chain + 1
+    }
   }
 
-  if action is :shorten { expect replica.board.view() == before }
+  var expected = before
+  for at, part in parts {
+    if part is :add_card(drop) | :move_card(drop) { expected = after_drop(expected, drop) }
+    @deeds.push(Deed {
+      id: @deeds.size,
+      device,
+      number: knew[device],
+      action: part,
+      time,
+      chain,
+      saw: saw[at],
+      knew,
+    })
+  }
+
+  if action is :add_card(_) | :move_card(_) | :drag(_) | :shorten {
+    expect replica.board.view() == expected
+  }
+}
+
+// Returns a drop for each of a drag's cards, below the one before it, or none if it's refused.
+fn Model.as_drops(self, drag: Drag, view: [Column], known: [Deed]) -> List<Action>? {
+  cards = try @dragged_cards(drag, view, known)
+  if cards.is_empty() or Set.of(cards).size < cards.size { return none }
+  column = try view.first_where(shown => shown.name == drag.column)
+  if drag.spot is :after(card) and (cards.has(card) or not column.cards.has(card)) { return none }
+  List.filled_by(cards.size, at => {
+    spot = if at == 0 { drag.spot } else { :after(cards[at - 1]) }
+    if drag.selection is :new_cards(_) {
+      add(cards[at], drag.column, spot)
+    } else {
+      move(cards[at], drag.column, spot)
+    }
+  })
+}
+
+fn Model.dragged_cards(self, drag: Drag, view: [Column], known: [Deed]) -> List<Text>? {
+  drops = standing(known)
+  match drag.selection {
+    :new_cards(cards) => if known.any(deed => deed.drop() is some(drop) and cards.has(drop.card)) {
+      none
+    } else {
+      cards
+    }
+    :cards(cards) => if cards.all(card => drops.has(card)) { cards } else { none }
+    :range(first, last) => {
+      column = try view.first_where(shown => shown.cards.has(first))
+      (start, end) = (try column.cards.find(first), try column.cards.find(last))
+      if start <= end { copy column.cards[start..end + 1] } else { none }
+    }
+    :fallen(column) if known.any(deed => deed.action == :delete_column(column)) =>
+      view[view.size - 1].cards.filter(card => @deeds[drops[card]].drop()?.column == column)
+    :fallen(_) => none
+  }
 }
 
 fn after_drop(take columns: List<Column>, drop: Drop) -> List<Column> {
@@ -117,6 +174,7 @@ fn Model.check(edit self, replica: Replica) {
   known = @known_to(replica)
   check_columns(replica, known)
   @check_cards(replica, known)
+  @check_drags(replica, known)
   check_lost_moves(replica, known)
 }
 
@@ -154,6 +212,20 @@ fn Model.check_cards(edit self, replica: Replica, known: [Deed]) {
   for deed in known {
     if deed.drop() is some(drop) and drops.get(drop.card) is some(id) {
       expect not @deeds[id].is_in(deed.knew)
+    }
+  }
+}
+
+// A drag's cards are in its order, and whoever put a card between them had seen the drag.
+fn Model.check_drags(self, replica: Replica, known: [Deed]) {
+  drops = standing(known)
+  for column in replica.board.view() {
+    deeds = column.cards.map(card => @deeds[drops[card]])
+    for at, upper in deeds {
+      below = deeds[at + 1..]
+      next = below.find_where(deed => deed.is_with(upper)) else continue
+      expect upper.id < below[next].id
+      expect below[..next].all(between => upper.is_in(between.knew))
     }
   }
 }
@@ -210,7 +282,14 @@ fn Clocks.read(self, edit rng: random.Rng, device: Size, step: Int) -> Duration 
 }
 
 // Has random replicas act and gossip, and checks the screen after each step.
-fn Model.run(edit self, edit replicas: List<Replica>, seed: u64, clocks: Clocks, card_names: Size) {
+fn Model.run(
+  edit self,
+  edit replicas: List<Replica>,
+  seed: u64,
+  clocks: Clocks,
+  card_names: Size,
+  drag_chance: F64 = 0.0,
+) {
   var rng = random.new(seed)
   gossip_chance = 0.1 + 0.5 * rng.float()
   for step in 0..120 {
@@ -218,7 +297,12 @@ fn Model.run(edit self, edit replicas: List<Replica>, seed: u64, clocks: Clocks,
     if rng.chance(gossip_chance) {
       gossip(edit rng, edit replicas, at)
     } else {
-      action = any_action(edit rng, replicas[at], card_names)
+      action = if rng.chance(drag_chance) {
+        any_drag(edit rng, replicas[at], card_names)
+      } else {
+        any_action(edit rng, replicas[at], card_names)
+      }
+
       @act(edit replicas[at], action, clocks.read(edit rng, at, step))
     }
 
@@ -251,6 +335,46 @@ test "the model holds with long device numbers, and fresh keys of one or two let
   var model = Model {}
   var replicas = model.similar_replicas(each(24, 30))
   model.run(edit replicas, seed, Clocks.all[Int(seed % 4)], card_names: 34)
+}
+
+test "the model holds with drags, whatever the clocks say" (seed: u64) {
+  var model = Model {}, replicas = List.filled_by(3, device => Replica(device, 3))
+  model.run(edit replicas, seed, Clocks.all[Int(seed % 4)], card_names: 16, drag_chance: 0.5)
+}
+
+test "the model holds with drags and long device numbers" (seed: u64) {
+  var model = Model {}
+  var replicas = model.similar_replicas(4)
+  model.run(edit replicas, seed, Clocks.all[Int(seed % 4)], card_names: 34, drag_chance: 0.5)
+}
+
+// Cards come and go, so a device uses a gap again while others still show what was there before.
+test "drags stay together in crowded gaps, through shortenings and into the fallback" (seed: u64) {
+  var model = Model {}, rng = random.new(seed)
+  var replicas = model.similar_replicas(0)
+  model.act(edit replicas[0], :add_column("done"), 0s)
+  expect_agreement(edit replicas)
+  for step in 0..100 {
+    at = [0, 1, 1, 2, 3][rng.below(5)]
+    if rng.chance(0.3) { gossip(edit rng, edit replicas, at) }
+    column = copy replicas[at].board.view()[rng.below(2)]
+    card = rng.choice(column.cards) else ""
+    spot: Spot = if card == "" { :top } else { :after(card) }
+    action: Action = match rng.below(10) {
+      0..=1 => add("single{step}", column.name, spot)
+      2..=4 => drag(:new_cards(["upper{step}", "lower{step}"]), column.name, spot)
+      5..=6 => drag(:range(card, column.cards.last() else ""), "unsorted")
+      7 => :delete_card(card)
+      else => :shorten
+    }
+
+    model.act(edit replicas[at], action, step * 1s)
+    model.check_drags(replicas[at], model.known_to(replicas[at]))
+  }
+
+  for column in ["todo", "done"] { model.act(edit replicas[0], :delete_column(column), 1h) }
+  expect_agreement(edit replicas)
+  model.check(replicas[0])
 }
 
 // A translation cuts off what a gap's ends share, which here is part of a device's number.

@@ -1,5 +1,6 @@
+import ./boards { Board }
 import ./conflicts { lost_moves }
-import ./helpers { add, any_action, move, outline }
+import ./helpers { add, any_action, any_drag, move, outline }
 import ./replicas { Change, Replica }
 
 fn three_devices(seed: Int, max_key_size: Size = 12) -> Simulation {
@@ -48,7 +49,21 @@ test "moves spread while the designated node is down, and it shortens keys once 
   expect simulation.replica(2).board.cards.all((_, card) => card.key.size <= 3)
 }
 
-test "whatever is lost, delayed or crashes, every action reaches every device once" (seed: Int) {
+// Each of the change's cards has got its move, a later one or a deletion, or else none has its
+// move.
+fn has_all_or_none(board: Board, change: Change) -> Bool {
+  :moves(moves) = change.effect else return true
+  stamps = moves
+    .filter(move => not board.deleted_cards.has(move.card))
+    .map(move => board.cards.get(move.card)?.stamp)
+  stamps.all(stamp => stamp is some(shown) and shown >= change.stamp)
+    or not stamps.has(change.stamp)
+}
+
+test "whatever is lost, delayed or crashes, every action reaches every device once, and whole" (
+  seed: Int,
+) {
+  drag_chance = each(0.0, 0.4)
   var simulation = three_devices(seed, max_key_size: 3), rng = random.new(seed)
   var made = List<Frozen<Change>>()
   for _ in 0..150 {
@@ -58,7 +73,12 @@ test "whatever is lost, delayed or crashes, every action reaches every device on
       2..=3 => simulation.wait(rng.below(2000) * 1ms)
       else => if simulation.devices[device].state is :running(_) {
         at = simulation.replica(device).journal.size
-        action = any_action(edit rng, simulation.replica(device))
+        action = if rng.chance(drag_chance) {
+          any_drag(edit rng, simulation.replica(device))
+        } else {
+          any_action(edit rng, simulation.replica(device))
+        }
+
         simulation.act(device, action) catch _ { continue }
         made.push(simulation.replica(device).journal[at])
       }
@@ -68,6 +88,7 @@ test "whatever is lost, delayed or crashes, every action reaches every device on
       node = each_device.node() else continue
       cards = node.replica.board.cards
       expect Set.of(cards.map((_, card) => card.key)).size == cards.size
+      expect made.all(change => has_all_or_none(node.replica.board, change))
     }
   }
 
