@@ -39,6 +39,10 @@ Names are single words. A word that starts with `#` begins a comment. Lines end 
 | `devices office ann bob` | Comes first. The first device is the designated node. |
 | `ann: add column todo`, `ann: delete column todo` | The fallback column, `unsorted`, is always there. |
 | `ann: add card docs to todo`, `ann: move docs to done` | May end in `at top`, `at bottom` (the default) or `after CARD`. |
+| `ann: add cards a b c to todo` | Adds new cards, in the order given. A list ends at the first `to`. This and the next three are *drags*, and may end as a move does. |
+| `ann: drag cards a b c to done` | Moves cards from any columns, in the order given. |
+| `ann: drag range a c to done` | Moves `a`, `c` and all between them on her screen. `drag range a a` moves one card. |
+| `ann: drag fallen review to done` | Moves all that her screen shows as from deleted column `review`. |
 | `ann: delete card docs` | Deletes it for good. |
 | `office: shorten` | Shortens keys now. That also happens by itself when a key is longer than `--max-key`. |
 | `ann: offline`, `ann: online` | An offline device can still act. |
@@ -53,6 +57,9 @@ Names are single words. A word that starts with `#` begins a comment. Lines end 
 - **Shortening** (src/translation.stet). The designated node lists the keys that it sees, each with a
   fresh one. A key that isn't listed goes right after the listed one before it. Above, Ann put `docs`
   after `design` while she was offline, with the key `r1`. `design` became `k`, so `r1` became `k.r1`.
+- **Drags** (src/drag_keys.stet, src/selections.stet). A drag is one change, with a move for each card.
+  Their keys start with a label that no other change has, as in `n1f:g1`, `n1f:m1` and `n1f:s1`. Only a
+  key with that label sorts between them, and it takes a screen that shows the drag to make one.
 - **Merging** (src/boards.stet, src/replicas.stet). A move says how many shortenings its device had
   seen, and goes through all later ones. A change is applied only after all that its device had seen.
   src/agreement.stet says what board a journal has to make, and proves that devices agree.

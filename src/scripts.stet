@@ -1,8 +1,9 @@
 // Reads and runs a script of what people do and what happens to their devices.
 import time
-import ./actions { Action, Drop, Refusal }
+import ./actions { Action, Drag, Drop, Refusal }
 import ./drops { Spot }
 import ./report { Detail, report }
+import ./selections { Selection }
 import ./simulation { Event, IsDown, Settings, Simulation }
 
 pub type Step =
@@ -89,6 +90,7 @@ fn parse_action(words: [Str]) -> Action {
       :add_card(Drop { card, column, spot: parse_spot(words[5..]) })
     ["move", card, "to", column, ..] =>
       :move_card(Drop { card, column, spot: parse_spot(words[4..]) })
+    ["add", "cards", ..] | ["drag", ..] => :drag(parse_drag(words))
     ["delete", "card", name] => :delete_card(name)
     ["shorten"] => :shorten
     else => fail Problem {
@@ -96,6 +98,28 @@ fn parse_action(words: [Str]) -> Action {
         + "delete column NAME, delete card NAME, shorten, offline, online, crash or restart",
     }
   }
+}
+
+fn parse_drag(words: [Str]) -> Drag {
+  match words {
+    ["add", "cards", ..] if words.find("to") is some(end) =>
+      drag_to(:new_cards(copy_names(words[2..end])), words[end..])
+    ["drag", "cards", ..] if words.find("to") is some(end) =>
+      drag_to(:cards(copy_names(words[2..end])), words[end..])
+    ["drag", "range", first, last, ..] => drag_to(:range(first, last), words[4..])
+    ["drag", "fallen", column, ..] => drag_to(:fallen(column), words[3..])
+    else => fail Problem { message: expected_drag }
+  }
+}
+
+const expected_drag: Str = "expected add cards NAMES to COLUMN, drag cards CARDS to COLUMN, "
+  + "drag range FIRST LAST to COLUMN or drag fallen COLUMN to COLUMN"
+
+fn copy_names(words: [Str]) -> List<Text> { words.map(word => copy word) }
+
+fn drag_to(take selection: Selection, words: [Str]) -> Drag {
+  ["to", column, ..] = words else fail Problem { message: expected_drag }
+  Drag { selection, column, spot: parse_spot(words[2..]) }
 }
 
 fn parse_spot(words: [Str]) -> Spot {

@@ -1,4 +1,4 @@
-import ./helpers { add, move }
+import ./helpers { add, drag, move }
 
 test "every kind of line is read" {
   script = parse("""
@@ -34,6 +34,19 @@ test "every kind of line is read" {
     (14, :sync),
     (15, :show),
   ]
+}
+
+fn action_in(line: Str) -> Action { parse_action(line.words().list()) }
+
+test action_in {
+  "add cards a b to todo"                => drag(:new_cards(["a", "b"]), "todo")
+  "drag cards b a to done at top"        => drag(:cards(["b", "a"]), "done", :top)
+  "drag range a c to done after d"       => drag(:range("a", "c"), "done", :after("d"))
+  "drag fallen review to done at bottom" => drag(:fallen("review"), "done")
+  "drag cards to done"                   => drag(:cards([]), "done")
+  "add cards at top to to after to"      => drag(:new_cards(["at", "top"]), "to", :after("to"))
+  "drag range to to to to"               => drag(:range("to", "to"), "to")
+  "drag fallen to to done"               => drag(:fallen("to"), "done")
 }
 
 table LineEnd | text: Str {
@@ -79,4 +92,9 @@ test mistake_in {
 
 test "an unknown action is met with a list of the known ones" {
   expect mistake_in("devices ann\nann:").starts_with("2: expected add column NAME, add card")
+}
+
+test "a drag that can't be read is met with a list of the drags" {
+  line = each("drag", "add cards a b", "drag cards a to", "drag range a to b", "drag fallen to b")
+  expect mistake_in("devices ann\nann: {line}") == "2: {expected_drag}"
 }
