@@ -9,6 +9,7 @@ lengths and the moves that lost to competing ones.
     tmp/main run examples/train.txt           # follows a script, or standard input for -
     tmp/main random --seed 7 --max-key 5      # makes up a day of moves, outages and crashes
     tmp/main random --devices 5 --cards 100 --steps 2000 --loss 50 --max-delay 3s
+    tmp/main random --drags 30 --brief        # 30% of moves and additions take several cards
 
 The first of those runs ends with this. Devices that show exactly the same are listed together.
 

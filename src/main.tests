@@ -382,3 +382,36 @@ test "a refused drag is reported with its line, and the card or column at fault"
       == "no card on this screen has fallen from review"
   })
 }
+
+test "--drags is from 0 to 100, and without it a seed makes the day that it always has"
+    with scenarios {
+  start = """
+    == At 158s: 1,008 packets sent, 202 lost, 7 crashes ==
+
+    office, device1, device2
+      COLUMN    CARD   KEY  LENGTH
+      todo
+      doing     card8  v1        2
+                card7  w1        2
+      done
+      column2   card6  z2        2
+                card2  zg1       3
+                card4  zn2       3
+                card5  zr0       3
+      unsorted
+      Keys: longest 3, mean 2.5, shortened 1 time
+    """
+
+  with_tool(() => {
+    day = "random --seed 7 --cards 3 --steps 300 --max-key 4"
+    plain = run_command(day)
+    expect plain.stdout.starts_with(start) and run_command("{day} --drags 0") == plain
+
+    dragged = run_command("{day} --drags 100")
+    expect dragged.exit_code == 0 and dragged != plain
+    expect run_command("{day} --drags 101") == CommandResult {
+      exit_code: 2,
+      stderr: "cards: --drags: must be from 0 to 100 (see --help)\n",
+    }
+  })
+}

@@ -17,3 +17,6 @@ expect_one_board --cards 2000 --steps 10000 --devices 5
 expect_one_board --devices 120 --steps 1000
 expect_one_board --loss 99 --devices 5 --steps 2000
 expect_one_board --max-delay 1h --steps 2000
+expect_one_board --cards 2000 --steps 3000 --devices 5 --drags 50
+expect_one_board --devices 120 --steps 500 --drags 100
+expect_one_board --loss 99 --devices 5 --steps 2000 --drags 100
