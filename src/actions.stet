@@ -1,7 +1,7 @@
 // What people do on a screen, and when it's refused.
 import ./boards { Board, fallback }
 import ./drops { Spot }
-import ./selections { Selection }
+import ./selections { Selection, has_no_repeats, is_allowed }
 
 // The one device that may shorten keys, so that all translations form a single chain.
 pub const designated: Size = 0
@@ -79,6 +79,8 @@ fn Drag.refusal(self, board: Board) -> Refusal? {
 }
 
 fn selection_refusal(board: Board, selection: Selection) -> Refusal? {
+  claim (result is none) == is_allowed(selection, board)
+
   match selection {
     :new_cards(names) if names.first_where(name => is_used(board, name)) is some(used) =>
       :name_used(used)
@@ -92,9 +94,14 @@ fn selection_refusal(board: Board, selection: Selection) -> Refusal? {
 }
 
 fn list_refusal(names: [Text]) -> Refusal? {
+  claim (result is none) == (names.size > 0 and has_no_repeats(names))
+
   if names.is_empty() { return :empty_list }
   var listed = Set<Text>()
-  for name in names {
+  for at, name in names {
+    invariant has_no_repeats(names[..at])
+    invariant every other: Text { listed.has(other) == names[..at].has(other) }
+
     if listed.has(name) { return :listed_twice(name) }
     listed.add(name)
   }

@@ -329,7 +329,7 @@ pub fn Board.cards_in(self, column: Str) -> List<Text> {
   names
 }
 
-spec fn is_in_order(cards: Map<Text, Card>, names: [Text]) -> Bool {
+pub spec fn is_in_order(cards: Map<Text, Card>, names: [Text]) -> Bool {
   every j in 0..names.size {
     every i in 0..j { is_above(cards, names[i], names[j]) }
   }

@@ -1,6 +1,6 @@
 // Finds the moves that lost to competing ones. The answer depends only on which changes a journal
 // has, and not on their order, so devices agree on it.
-import ./boards { Move, MoveId, Stamp }
+import ./boards { Move, MoveId, Stamp, has_each_card_once }
 import ./replicas { Change, Replica, has_heard_all, has_move, is_in_sequence, stamps_differ }
 
 part proofs/conflicts
@@ -17,29 +17,57 @@ pub fn lost_moves(journal: [Frozen<Change>]) -> List<LostMove> {
   proved require is_in_sequence(journal)
 
   // Every move that lost is listed.
-  claim every change in journal {
-    every move in moves_of(change) {
-      if has_lost(journal, move.card, change.stamp) { lists(result, move.card, change.stamp) }
-    }
-  }
+  claim every change in journal { lists_losses_of(result, change, journal) }
 
   // No other is, and each is listed against what it lost to.
   claim every lost in result { is_true_report(journal, lost) }
 
-  claim every j in 0..result.size {
-    every i in 0..j { is_listed_before(result[i], result[j]) }
-  }
+  claim is_in_report_order(result)
 
   replaced = Set.of(journal.flat_map(change => change.replaces))
   in_order = journal.sorted_by(change => change.stamp)
   proof sorted_stamps_ascend(journal, in_order)
   by_card = histories(in_order)
   var lost = List<LostMove>()
-  for change in in_order {
+  for at, change in in_order {
+    invariant every each in lost { is_true_report(journal, each) }
+    invariant is_in_report_order(lost)
+    invariant every each in lost {
+      every later in at..in_order.size { each.stamp < in_order[later].stamp }
+    }
+
+    invariant every done in 0..at { lists_losses_of(lost, in_order[done], journal) }
+
     :moves(dropped) = change.effect else continue
-    for move in dropped {
+    spec earlier = lost
+    for position, move in dropped {
+      invariant earlier.is_prefix_of(lost) and is_in_report_order(lost)
+      invariant every each in lost { is_true_report(journal, each) }
+      invariant every i in earlier.size..lost.size {
+        lost[i].stamp == change.stamp
+          and every later in position..dropped.size { lost[i].move.key < dropped[later].key }
+      }
+
+      invariant every done in 0..position {
+        if has_lost(journal, dropped[done].card, change.stamp) {
+          lists(lost, dropped[done].card, change.stamp)
+        }
+      }
+
+      prove replaced.has(MoveId { card: move.card, stamp: change.stamp })
+        == is_replaced(journal, move.card, change.stamp)
       if replaced.has(MoveId { card: move.card, stamp: change.stamp }) { continue }
-      winner = by_card[move.card].winner_over(change.stamp) else continue
+      winner = by_card[move.card].winner_over(change.stamp) else {
+        proof stands_without_winner(journal, by_card[move.card], move.card, change.stamp)
+        continue
+      }
+
+      proof winner_is_true(journal, by_card[move.card], LostMove {
+        move,
+        stamp: change.stamp,
+        winner,
+      })
+
       lost.push(LostMove { move, stamp: change.stamp, winner })
     }
   }
@@ -50,6 +78,9 @@ pub fn lost_moves(journal: [Frozen<Change>]) -> List<LostMove> {
 // Had the next move's device seen the move with this stamp, it would have shown it, and so replaced
 // it.
 fn History.winner_over(self, stamp: Stamp) -> Frozen<Change>? {
+  proved require ascends(@moves)
+  claim is_next_in(self, stamp, result)
+
   next = @moves.partition_point(change => change.stamp <= stamp)
   @moves.get(next) else @deletions.first()
 }
@@ -61,18 +92,37 @@ fn histories(in_order: [Frozen<Change>]) -> Map<Text, History> {
 
   var by_card = Map<Text, History>()
   for at, change in in_order {
-    invariant has_histories_of(by_card, in_order[..at])
+    invariant every card: Text {
+      moves_in(by_card, card) == in_order[..at].filter(each => moves(each, card))
+    }
+
+    invariant every card: Text {
+      deletions_in(by_card, card) == in_order[..at].filter(each => deletes(each, card))
+    }
 
     match change.effect {
-      :moves(dropped) => for move in dropped {
-        by_card.get_or_insert(move.card, History {}).moves.push(change)
-      }
+      :moves(dropped) => add_moves(edit by_card, dropped, change)
       :delete_card(card) => by_card.get_or_insert(card, History {}).deletions.push(change)
       :add_column(_) | :delete_column(_) | :shorten(_) => {}
     }
   }
 
+  prove every card, history in by_card { is_history_of(history, card, in_order) } by {
+    filters_give_history(history, card, in_order)
+  }
+
   by_card
+}
+
+fn add_moves(edit by_card: Map<Text, History>, dropped: [Move], change: Frozen<Change>) {
+  proved require has_each_card_once(dropped)
+  claim has_added(by_card, old by_card, dropped, change)
+
+  for at, move in dropped {
+    invariant has_added(by_card, old by_card, dropped[..at], change)
+
+    by_card.get_or_insert(move.card, History {}).moves.push(change)
+  }
 }
 
 // A move never just vanishes. It's on the board, someone who saw it there replaced it, or it's
@@ -107,6 +157,18 @@ pub proof fn same_changes_give_same_lost_moves(a: Replica, b: Replica) {
 
 pub spec fn lists(report: [LostMove], card: Text, stamp: Stamp) -> Bool {
   any lost in report { lost.move.card == card and lost.stamp == stamp }
+}
+
+pub spec fn lists_losses_of(report: [LostMove], change: Change, journal: [Frozen<Change>]) -> Bool {
+  every move in moves_of(change) {
+    if has_lost(journal, move.card, change.stamp) { lists(report, move.card, change.stamp) }
+  }
+}
+
+pub spec fn is_in_report_order(report: [LostMove]) -> Bool {
+  every j in 0..report.size {
+    every i in 0..j { is_listed_before(report[i], report[j]) }
+  }
 }
 
 // A drag's keys ascend in the order of its cards.

@@ -4,7 +4,7 @@
 // has the drag's device and change number, and ends in a colon. Other keys only get a colon by
 // copying the start of the key above them. So it takes a screen that shows the drag to make such a
 // key.
-import ./sort_keys { SortKey, between, is_apart, maker_of }
+import ./sort_keys { SortKey, between, is_apart, maker_of, stays_apart }
 import ./translation { fresh_key_size, letters, spread_keys }
 
 pub const label_end: u8 = ':'
@@ -16,7 +16,10 @@ pub fn label_between(low: SortKey?, high: SortKey?, device: Size, number: Size) 
   claim if low is some(above) { above < result }
   claim if high is some(below) { is_apart(result, below) }
 
-  concat([between(low, high, device), letters(number, fresh_key_size(number)), [label_end]])
+  key = between(low, high, device)
+  spelling = letters(number, fresh_key_size(number))
+  proof if high is some(below) { stays_apart(key, below, spelling + [label_end], []) }
+  concat([key, spelling, [label_end]])
 }
 
 // Returns ascending keys that are evenly spread. Like any other, each ends in a letter and its

@@ -7,7 +7,8 @@ import ./boards {
   Board, Move, MoveId, Stamp, equal_boards_look_alike, fallback, has_each_card_once, is_above,
   late_moves_keep_their_place,
 }
-import ./drops { is_at_spot, key_for_drop, keys_for_drag }
+import ./drops { Spot, is_at_spot, key_for_drop, keys_for_drag }
+import ./selections { is_allowed, is_list_of, takes }
 import ./sort_keys { maker_of }
 import ./translation { Translation }
 
@@ -31,10 +32,14 @@ pub type Change {
   // Copying a journal touches each change. Without this, a day of 50,000 steps takes 15% longer.
   padding: (Int, Int) = (0, 0),
 }
-  claim if @effect is :shorten(_) { @stamp.device == designated }
-  claim if @effect is :moves(moves) {
-    is_one_run(moves) and every move in moves { maker_of(move.key) == @stamp.device }
-  }
+  claim can_make(@stamp.device, @effect)
+
+spec fn can_make(device: Size, effect: Effect) -> Bool {
+  (if effect is :shorten(_) { device == designated })
+    and if effect is :moves(moves) {
+      is_one_run(moves) and every move in moves { maker_of(move.key) == device }
+    }
+}
 
 // The moves put different cards in one column, each below the one before it.
 pub spec fn is_one_run(moves: [Move]) -> Bool {
@@ -86,11 +91,13 @@ pub fn Replica.act(edit self, action: Action, now: Duration) {
 
   // A card on this screen, or one with a new name, can be dropped at any spot on it.
   claim if action is :move_card(drop) {
-    succeeds == ((old @board.cards).has(drop.card) and is_on_screen(old @board, drop))
+    succeeds
+      == ((old @board.cards).has(drop.card) and is_on_screen(old @board, drop.column, drop.spot))
   }
 
   claim if action is :add_card(drop) {
-    succeeds == (is_new_card(old @board, drop.card) and is_on_screen(old @board, drop))
+    succeeds
+      == (is_new_card(old @board, drop.card) and is_on_screen(old @board, drop.column, drop.spot))
   }
 
   // A drop takes effect on its own screen, however wrong anyone's clock is. The card is at its
@@ -112,6 +119,17 @@ pub fn Replica.act(edit self, action: Action, now: Duration) {
     }
   }
 
+  // Any cards that make a selection can be dragged to any spot, except after one of them.
+  claim if action is :drag(drag) { succeeds == can_drag(old @board, drag) }
+
+  // They all land there, side by side and in order, whatever the clocks say. No other card moves.
+  claim if succeeds and action is :drag(drag) {
+    @journal.last() is some(change)
+      and change.effect is :moves(moves)
+      and carry_out(moves, drag, old @board)
+      and have_landed(moves, change.stamp, old @board, @board)
+  }
+
   // Shortening adds or removes no card, and changes no card's column or order.
   claim if succeeds and action is :shorten {
     identical(@board.columns, old @board.columns)
@@ -130,7 +148,8 @@ pub fn Replica.act(edit self, action: Action, now: Duration) {
     @journal.last() is some(change)
       and @journal == old @journal + [change]
       and change.seen == old @version
-      and records(change, action, old @board, @board)
+      and records(change, action, @board)
+      and are_shown_moves(change.replaces, change.effect, old @board)
   }
 
   // It has this device's name, and the time by its clock unless a move that it replaces is later.
@@ -141,58 +160,76 @@ pub fn Replica.act(edit self, action: Action, now: Duration) {
   }
 
   if action.refusal(@board, @device) is some(refusal) { fail refusal }
-  replaces: List<MoveId> = match action {
-    :move_card(drop) => [@shown_move(drop.card)]
-    :drag(Drag { selection: :new_cards(_), .. }) => []
-    :drag(drag) => drag.selection.names(@board).map(name => @shown_move(name))
-    :delete_card(name) => [@shown_move(name)]
-    :add_column(_) | :delete_column(_) | :add_card(_) | :shorten => []
-  }
-
-  stamp = @next_stamp(now, replaces)
-  @apply(Frozen.of(Change { stamp, seen: @version, replaces, effect: @effect_of(action) }))
-
-  // A move under the current keys isn't translated. Saying so keeps the proof quick.
-  prove if action is :add_card(drop) | :move_card(drop) {
-    @board.cards.get(drop.card) is some(card) and card.key == card.move.key
+  match action {
+    :add_column(name) => @make(:add_column(name), now)
+    :delete_column(name) => @make(:delete_column(name), now)
+    :add_card(drop) | :move_card(drop) => @make_moves([@move_for(drop)], now)
+    :drag(drag) => @make_moves(@moves_for(drag), now)
+    :delete_card(name) => @make(:delete_card(name), now)
+    :shorten => @make(:shorten(Frozen.of(@board.fresh_keys())), now)
   }
 }
 
-// The change says what was done, and only replaces the move that the screen showed for its card.
-spec fn records(change: Change, action: Action, before: Board, after: Board) -> Bool {
+// The change says what was done.
+spec fn records(change: Change, action: Action, after: Board) -> Bool {
   match action {
     :add_card(drop) | :move_card(drop) => after.cards.get(drop.card) is some(card)
       and card.move.card == drop.card
       and card.move.column == drop.column
       and change.effect == :moves([card.move])
       and change.stamp == card.stamp
-      and are_shown_moves(change.replaces, [drop.card], before)
-    :drag(drag) => change.effect is :moves(moves)
-      and are_shown_moves(change.replaces, moves.map(move => move.card), before)
-      and every move in moves {
-        move.column == drag.column
-          and after.cards.get(move.card) is some(card)
-          and card.move == move
-          and card.stamp == change.stamp
-      }
-    :delete_card(name) =>
-      change.effect == :delete_card(name) and are_shown_moves(change.replaces, [name], before)
-    :add_column(name) => change.effect == :add_column(name) and change.replaces.is_empty()
-    :delete_column(name) => change.effect == :delete_column(name) and change.replaces.is_empty()
-    :shorten => change.effect is :shorten(_) and change.replaces.is_empty()
+    :drag(_) => change.effect is :moves(_)
+    :delete_card(name) => change.effect == :delete_card(name)
+    :add_column(name) => change.effect == :add_column(name)
+    :delete_column(name) => change.effect == :delete_column(name)
+    :shorten => change.effect is :shorten(_)
   }
 }
 
-// These are the moves that the board shows for those cards, and no others.
-spec fn are_shown_moves(ids: [MoveId], names: [Text], board: Board) -> Bool {
-  (every id in ids {
-    names.has(id.card) and board.cards.get(id.card)?.stamp == id.stamp
-  })
-    and every name in names {
-      if board.cards.has(name) {
-        any id in ids { id.card == name }
-      }
+// The moves put just the drag's cards at its spot, in its order, with no other card among them.
+spec fn carry_out(moves: [Move], drag: Drag, board: Board) -> Bool {
+  is_list_of(moves.map(move => move.card), drag.selection, board)
+    and is_one_run(moves)
+    and (every move in moves {
+      move.column == drag.column
+        and move.epoch == board.translations.size
+        and is_at_spot(board, drag.column, drag.spot, move.key)
+    })
+    and every _, card in board.cards {
+      (every move in moves { card.key < move.key }) or every move in moves { move.key < card.key }
     }
+}
+
+spec fn have_landed(moves: [Move], stamp: Stamp, before: Board, after: Board) -> Bool {
+  identical(after.columns, before.columns)
+    and after.translations == before.translations
+    and (every move in moves {
+      after.cards.get(move.card) is some(card)
+        and card.move == move
+        and card.stamp == stamp
+        and card.key == move.key
+    })
+    and every other: Text {
+      moves.any(move => move.card == other) or after.cards.get(other) == before.cards.get(other)
+    }
+}
+
+// These are the moves that the board shows for the effect's cards, and no others.
+spec fn are_shown_moves(ids: [MoveId], effect: Effect, board: Board) -> Bool {
+  (every id in ids {
+    touches(effect, id.card) and board.cards.get(id.card)?.stamp == id.stamp
+  })
+    and every name, card in board.cards {
+      if touches(effect, name) { ids.has(MoveId { card: name, stamp: card.stamp }) }
+    }
+}
+
+spec fn touches(effect: Effect, card: Text) -> Bool {
+  match effect {
+    :moves(moves) => moves.any(move => move.card == card)
+    :delete_card(name) => name == card
+    :add_column(_) | :delete_column(_) | :shorten(_) => false
+  }
 }
 
 spec fn is_latest_of(time: Duration, now: Duration, replaces: [MoveId]) -> Bool {
@@ -209,19 +246,69 @@ spec fn is_new_column(board: Board, column: Text) -> Bool {
   column != fallback and not board.columns.has(column) and not board.deleted_columns.has(column)
 }
 
-spec fn is_on_screen(board: Board, drop: Drop) -> Bool {
-  (drop.column == fallback or board.columns.has(drop.column))
-    and if drop.spot is :after(name) {
-      board.cards.get(name) is some(above) and board.shown_in(above) == drop.column
+spec fn is_on_screen(board: Board, column: Text, spot: Spot) -> Bool {
+  (column == fallback or board.columns.has(column))
+    and if spot is :after(name) {
+      board.cards.get(name) is some(above) and board.shown_in(above) == column
     }
 }
 
-fn Replica.shown_move(self, card: Str) -> MoveId {
-  MoveId { card, stamp: @board.cards[card].stamp }
+spec fn can_drag(board: Board, drag: Drag) -> Bool {
+  is_allowed(drag.selection, board)
+    and is_on_screen(board, drag.column, drag.spot)
+    and if drag.spot is :after(name) { not takes(drag.selection, board, name) }
+}
+
+// Makes this device's next change, and applies it.
+fn Replica.make(edit self, take effect: Effect, now: Duration) {
+  proved require can_make(@device, effect)
+  claim has_made(old self, self, old effect, now)
+
+  replaces = @shown_moves(effect)
+  stamp = @next_stamp(now, replaces)
+  @apply(Frozen.of(Change { stamp, seen: @version, replaces, effect }))
+}
+
+fn Replica.make_moves(edit self, take moves: List<Move>, now: Duration) {
+  proved require can_make(@device, :moves(moves))
+  proved require every move in moves {
+    move.epoch == @board.translations.size and not @board.deleted_cards.has(move.card)
+  }
+
+  claim has_made(old self, self, :moves(old moves), now)
+  claim @journal.last() is some(change) and have_landed(old moves, change.stamp, old @board, @board)
+
+  @make(:moves(moves), now)
+}
+
+spec fn has_made(before: Replica, after: Replica, effect: Effect, now: Duration) -> Bool {
+  after.journal.last() is some(change)
+    and after.journal == before.journal + [change]
+    and change.effect == effect
+    and change.seen == before.version
+    and change.stamp.device == before.device
+    and is_latest_of(change.stamp.time, now, change.replaces)
+    and are_shown_moves(change.replaces, effect, before.board)
+    and every id in change.replaces { id.stamp < change.stamp }
+}
+
+fn Replica.shown_moves(self, effect: Effect) -> List<MoveId> {
+  claim are_shown_moves(result, effect, @board)
+
+  match effect {
+    :moves(moves) => moves.filter_map(move => @shown_move(move.card))
+    :delete_card(name) => if @shown_move(name) is some(id) { [id] } else { [] }
+    :add_column(_) | :delete_column(_) | :shorten(_) => []
+  }
+}
+
+fn Replica.shown_move(self, card: Text) -> MoveId? {
+  MoveId { card, stamp: try @board.cards.get(card)?.stamp }
 }
 
 fn Replica.next_stamp(self, now: Duration, replaces: [MoveId]) -> Stamp {
   claim every id in replaces { id.stamp < result }
+  claim is_latest_of(result.time, now, replaces)
 
   stamp = Stamp { time: now, device: @device, number: @version[@device] }
   if replaces.max_by(id => id.stamp) is some(latest) and now <= latest.stamp.time {
@@ -229,17 +316,6 @@ fn Replica.next_stamp(self, now: Duration, replaces: [MoveId]) -> Stamp {
   }
 
   stamp
-}
-
-fn Replica.effect_of(self, action: Action) -> Effect {
-  match action {
-    :add_column(name) => :add_column(name)
-    :delete_column(name) => :delete_column(name)
-    :add_card(drop) | :move_card(drop) => :moves([@move_for(drop)])
-    :drag(drag) => :moves(@moves_for(drag))
-    :delete_card(name) => :delete_card(name)
-    :shorten => :shorten(Frozen.of(@board.fresh_keys()))
-  }
 }
 
 fn Replica.move_for(self, drop: Drop) -> Move {
@@ -251,15 +327,21 @@ fn Replica.move_for(self, drop: Drop) -> Move {
 }
 
 fn Replica.moves_for(self, drag: Drag) -> List<Move> {
+  proved require can_drag(@board, drag)
+  claim carry_out(result, drag, @board)
+  claim every move in result {
+    maker_of(move.key) == @device and not @board.deleted_cards.has(move.card)
+  }
+
   names = drag.selection.names(@board)
   keys = keys_for_drag(@board, drag.column, drag.spot, names.size, @device, @version[@device])
   epoch = @board.translations.size
-  List.filled_by(names.size, at => Move {
-    card: names[at],
-    column: drag.column,
-    key: keys[at],
-    epoch,
+  moves = List.filled_by(names.size, at => {
+    Move { card: names[at], column: drag.column, key: keys[at], epoch }
   })
+
+  prove moves.map(move => move.card) == names
+  moves
 }
 
 // Applies a change that a device of this board made. Returns false if it's a repeat, or has

@@ -17,7 +17,7 @@ const after_all: [u8] = ['z' + 1]
 pub fn between(low: SortKey?, high: SortKey?, device: Size) -> SortKey {
   require if low is some(above) and high is some(below) { above < below }
   claim if low is some(above) { above < result }
-  claim if high is some(below) { result < below }
+  claim if high is some(below) { is_apart(result, below) }
   claim maker_of(result) == device
   claim result.size <= max(low?.size else 0, high?.size else 0) + 1 + "{device}".size
 

@@ -25,6 +25,65 @@ spec fn ascends(changes: [Frozen<Change>]) -> Bool {
   }
 }
 
+spec fn moves_in(by_card: Map<Text, History>, card: Text) -> [Frozen<Change>] {
+  if by_card.get(card) is some(history) { history.moves } else { [] }
+}
+
+spec fn deletions_in(by_card: Map<Text, History>, card: Text) -> [Frozen<Change>] {
+  if by_card.get(card) is some(history) { history.deletions } else { [] }
+}
+
+spec fn has_added(
+  after: Map<Text, History>,
+  before: Map<Text, History>,
+  dropped: [Move],
+  change: Frozen<Change>,
+) -> Bool {
+  every card: Text {
+    deletions_in(after, card) == deletions_in(before, card)
+      and if any move in dropped { move.card == card } {
+        moves_in(after, card) == moves_in(before, card) + [change]
+      } else {
+        moves_in(after, card) == moves_in(before, card)
+      }
+  }
+}
+
+proof fn filters_give_history(history: History, card: Text, in_order: [Frozen<Change>]) {
+  require ascends(in_order)
+  require history.moves == in_order.filter(each => moves(each, card))
+  require history.deletions == in_order.filter(each => deletes(each, card))
+  claim is_history_of(history, card, in_order)
+}
+
+// `next` is the history's first move after the stamp, or if there's none, its first deletion.
+spec fn is_next_in(history: History, stamp: Stamp, next: Frozen<Change>?) -> Bool {
+  if every change in history.moves { change.stamp <= stamp } {
+    next == history.deletions.first()
+  } else {
+    next is some(first)
+      and history.moves.has(first)
+      and stamp < first.stamp
+      and every change in history.moves { change.stamp <= stamp or first.stamp <= change.stamp }
+  }
+}
+
+proof fn stands_without_winner(
+  journal: [Frozen<Change>],
+  history: History,
+  card: Text,
+  stamp: Stamp,
+) {
+  require is_history_of(history, card, journal), is_next_in(history, stamp, none)
+  claim not has_lost(journal, card, stamp)
+}
+
+proof fn winner_is_true(journal: [Frozen<Change>], history: History, lost: LostMove) {
+  require is_history_of(history, lost.move.card, journal)
+  require is_next_in(history, lost.stamp, lost.winner)
+  claim journal.has(lost.winner) and is_winner(journal, lost)
+}
+
 proof fn sorted_stamps_ascend(journal: [Frozen<Change>], in_order: [Frozen<Change>]) {
   require is_in_sequence(journal), is_permutation(in_order, journal)
   require every j in 0..in_order.size {
