@@ -47,6 +47,27 @@ pub proof fn devices_never_share_a_key(replica: Replica, a: Text, b: Text) {
   boards.makers_keep_keys_apart(replica.board, a, b)
 }
 
+// A device that shows one card where a drag put it has had the whole drag. Each of the other cards
+// is where the drag put it, unless it has a later move or has been deleted.
+pub proof fn a_drag_is_whole(replica: Replica, name: Text) {
+  require replica.board.cards.has(name)
+
+  spec shown = replica.board.cards[name]
+  claim any change in replica.journal {
+    change.stamp == shown.stamp
+      and change.effect is :moves(moves)
+      and moves.has(shown.move)
+      and every move in moves { has_had(replica.board, move, change.stamp) }
+  }
+
+  stamps_differ(replica.journal)
+}
+
+spec fn has_had(board: Board, move: Move, stamp: Stamp) -> Bool {
+  card = board.cards.get(move.card) else return board.deleted_cards.has(move.card)
+  stamp < card.stamp or (card.stamp == stamp and card.move == move)
+}
+
 spec fn stands_on_both(mine: Board, theirs: Board, name: Text) -> Bool {
   mine.cards.get(name) is some(card) and theirs.cards.get(name)?.stamp == card.stamp
 }

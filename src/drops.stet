@@ -1,7 +1,8 @@
 // Chooses the keys for cards that are dropped on a screen.
 import ./boards { Board }
-import ./drag_keys { keys_under, label_between }
-import ./sort_keys { SortKey, between, maker_of }
+import ./drag_keys { is_label_of, keys_under, label_between }
+import ./sort_keys { SortKey, between, label_end, maker_of }
+import ./translation { width_for }
 
 // Where in a column a card is dropped.
 pub type Spot = top | bottom | after(Text)
@@ -37,6 +38,7 @@ pub fn key_for_drop(board: Board, column: Str, spot: Spot, device: Size) -> Sort
   claim is_at_spot(board, column, spot, result)
   claim every _, card in board.cards { card.key != result }
   claim maker_of(result) == device
+  claim has_shown_labels(board, result)
 
   // A key is only long if one in its own column is, however long those in other columns are.
   spec excess = result.size - allowance(board.cards.size, device)
@@ -70,6 +72,17 @@ pub fn keys_for_drag(
     every i in 0..j { result[i] < result[j] }
   }
 
+  // They share a label that names this change, and any other that they have is on the screen.
+  claim any size: Size { have_label(board, result, size, device, number) }
+
+  // Beyond a key in their own column, they only take room for the numbers.
+  spec room = 2 * "{device}".size + width_for(number) + width_for(count) + 2
+  claim every key in result {
+    key.size <= room or any _, card in board.cards {
+      board.shown_in(card) == column and key.size - room <= card.key.size
+    }
+  }
+
   // No card is among them, even one that's in another column and may fall back with them.
   claim every _, card in board.cards {
     (every key in result { card.key < key }) or every key in result { key < card.key }
@@ -81,7 +94,35 @@ pub fn keys_for_drag(
     panic("no two changes have the same device and number")
   }
 
-  keys_under(label, count, device)
+  keys = keys_under(label, count, device)
+  prove has_shown_labels(board, label[..label.size - 1])
+  prove have_label(board, keys, label.size, device, number)
+  keys
+}
+
+// Each label that the key starts with is one that a card on this screen has.
+pub spec fn has_shown_labels(board: Board, key: [u8]) -> Bool {
+  every i in 0..key.size {
+    if key[i] == label_end {
+      any _, card in board.cards { key[..i + 1].is_prefix_of(card.key) }
+    }
+  }
+}
+
+pub spec fn have_label(
+  board: Board,
+  keys: [SortKey],
+  size: Size,
+  device: Size,
+  number: Size,
+) -> Bool {
+  every key in keys {
+    0 < size <= key.size
+      and key[..size].is_prefix_of(keys[0])
+      and is_label_of(key[..size], device, number)
+      and has_shown_labels(board, key[..size - 1])
+      and every i in size..key.size { key[i] != label_end }
+  }
 }
 
 fn key_above(board: Board, column: Str, spot: Spot) -> SortKey? {
@@ -99,6 +140,7 @@ fn free_key(board: Board, above: SortKey?, below: SortKey?, device: Size) -> Sor
   claim is_between(result, above, below) and maker_of(result) == device
   claim every _, card in board.cards { card.key != result }
   claim result.size <= longer_size(above, below) + allowance(board.cards.size, device)
+  claim if is_on_board(board, above) { has_shown_labels(board, result) }
   claim terminates
 
   var low: SortKey? = above, high: SortKey? = below
@@ -106,6 +148,7 @@ fn free_key(board: Board, above: SortKey?, below: SortKey?, device: Size) -> Sor
   loop {
     invariant if above is some(start) { low is some(key) and start <= key }
     invariant if below is some(end) { high is some(key) and key <= end }
+    invariant if is_on_board(board, above) { is_on_board(board, low) }
     invariant count_between(board, low, high) <= in_the_way
     invariant longer_size(low, high) + allowance(in_the_way, device)
       <= longer_size(above, below) + allowance(board.cards.size, device)
@@ -123,6 +166,12 @@ fn free_key(board: Board, above: SortKey?, below: SortKey?, device: Size) -> Sor
     } else {
       low = key
     }
+  }
+}
+
+spec fn is_on_board(board: Board, limit: SortKey?) -> Bool {
+  if limit is some(key) {
+    any _, card in board.cards { card.key == key }
   }
 }
 

@@ -7,7 +7,7 @@ import ./boards {
   Board, Move, MoveId, Stamp, equal_boards_look_alike, fallback, has_each_card_once, is_above,
   late_moves_keep_their_place,
 }
-import ./drops { Spot, is_at_spot, key_for_drop, keys_for_drag }
+import ./drops { Spot, has_shown_labels, have_label, is_at_spot, key_for_drop, keys_for_drag }
 import ./selections { is_allowed, is_list_of, takes }
 import ./sort_keys { maker_of }
 import ./translation { Translation }
@@ -130,6 +130,17 @@ pub fn Replica.act(edit self, action: Action, now: Duration) {
       and have_landed(moves, change.stamp, old @board, @board)
   }
 
+  // A key only gets another drag's label from a card on this screen. A drag's own names its change.
+  claim if succeeds and action is :add_card(drop) | :move_card(drop) {
+    @board.cards.get(drop.card) is some(card) and has_shown_labels(old @board, card.key)
+  }
+
+  claim if succeeds and action is :drag(_) {
+    @journal.last() is some(change)
+      and change.effect is :moves(moves)
+      and are_labeled(moves, old @board, change.stamp.device, change.stamp.number)
+  }
+
   // Shortening adds or removes no card, and changes no card's column or order.
   claim if succeeds and action is :shorten {
     identical(@board.columns, old @board.columns)
@@ -198,6 +209,12 @@ spec fn carry_out(moves: [Move], drag: Drag, board: Board) -> Bool {
     and every _, card in board.cards {
       (every move in moves { card.key < move.key }) or every move in moves { move.key < card.key }
     }
+}
+
+spec fn are_labeled(moves: [Move], board: Board, device: Size, number: Size) -> Bool {
+  any size: Size {
+    have_label(board, moves.map(move => move.key), size, device, number)
+  }
 }
 
 spec fn have_landed(moves: [Move], stamp: Stamp, before: Board, after: Board) -> Bool {
@@ -287,6 +304,7 @@ spec fn has_made(before: Replica, after: Replica, effect: Effect, now: Duration)
     and change.effect == effect
     and change.seen == before.version
     and change.stamp.device == before.device
+    and change.stamp.number == before.version.get(before.device)
     and is_latest_of(change.stamp.time, now, change.replaces)
     and are_shown_moves(change.replaces, effect, before.board)
     and every id in change.replaces { id.stamp < change.stamp }
@@ -320,7 +338,7 @@ fn Replica.next_stamp(self, now: Duration, replaces: [MoveId]) -> Stamp {
 
 fn Replica.move_for(self, drop: Drop) -> Move {
   claim is_at_spot(@board, drop.column, drop.spot, result.key)
-  claim result.epoch == @board.translations.size
+  claim result.epoch == @board.translations.size and has_shown_labels(@board, result.key)
 
   key = key_for_drop(@board, drop.column, drop.spot, @device)
   Move { card: drop.card, column: drop.column, key, epoch: @board.translations.size }
@@ -329,6 +347,7 @@ fn Replica.move_for(self, drop: Drop) -> Move {
 fn Replica.moves_for(self, drag: Drag) -> List<Move> {
   proved require can_drag(@board, drag)
   claim carry_out(result, drag, @board)
+  claim are_labeled(result, @board, @device, @version[@device])
   claim every move in result {
     maker_of(move.key) == @device and not @board.deleted_cards.has(move.card)
   }
@@ -340,7 +359,7 @@ fn Replica.moves_for(self, drag: Drag) -> List<Move> {
     Move { card: names[at], column: drag.column, key: keys[at], epoch }
   })
 
-  prove moves.map(move => move.card) == names
+  prove moves.map(move => move.card) == names and moves.map(move => move.key) == keys
   moves
 }
 

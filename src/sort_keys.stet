@@ -3,6 +3,9 @@
 // The lowest character in a key. Digits and then letters sort after it.
 pub const dot: u8 = '.'
 
+// Ends the label of a drag's keys, as drag_keys.stet explains.
+pub const label_end: u8 = ':'
+
 // Nothing would fit between "a" and "a.", so a key never ends in a dot.
 pub type SortKey = List<u8>
   where it.size > 0 and it[it.size - 1] != dot and every c in it { dot <= c <= 'z' }
@@ -20,6 +23,7 @@ pub fn between(low: SortKey?, high: SortKey?, device: Size) -> SortKey {
   claim if high is some(below) { is_apart(result, below) }
   claim maker_of(result) == device
   claim result.size <= max(low?.size else 0, high?.size else 0) + 1 + "{device}".size
+  claim copies_labels(result, low)
 
   start = if low is some(above) { above[..] } else { [] }
   end = if high is some(below) { below[..] } else { after_all }
@@ -35,6 +39,7 @@ fn stem_between(low: [u8], high: [u8]) -> List<u8> {
   proved require (every c in low { dot <= c <= 'z' }), every c in high { dot <= c <= 'z' + 1 }
   claim low.less(result) and is_apart(result, high)
   claim result.last() is some('a'..='z')
+  claim every i in 0..result.size - 1 { result[i] == (low.get(i) else dot) }
 
   var stem = List<u8>(), follows_high = true
   loop {
@@ -57,6 +62,13 @@ fn stem_between(low: [u8], high: [u8]) -> List<u8> {
     stem.push(next)
     if has_room { return stem }
     if floor < ceiling { follows_high = false }
+  }
+}
+
+// Each label that the key starts with is one that the key above it starts with.
+pub spec fn copies_labels(key: [u8], above: SortKey?) -> Bool {
+  every i in 0..key.size {
+    if key[i] == label_end { above is some(source) and key[..i + 1].is_prefix_of(source) }
   }
 }
 

@@ -30,7 +30,10 @@ pub fn Translation.new(take keys: List<SortKey>) -> Translation {
 pub fn spread_keys(count: Size) -> List<SortKey> {
   claim result.size == count
   claim every key in result { key[0] > dot and key.size == width_for(count) }
-  claim every key in result { maker_of(key) is none }
+  claim every key in result {
+    maker_of(key) is none and every c in key { 'a' <= c <= 'z' }
+  }
+
   claim every j in 0..count {
     every i in 0..j { is_apart(result[i], result[j]) }
   }
@@ -99,6 +102,26 @@ pub proof fn keeps_order(translation: Translation, a: [u8], b: [u8]) {
 pub proof fn forges_no_maker(translation: Translation, key: [u8]) {
   spec maker = maker_of(translated(translation, key))
   claim maker is none or maker == maker_of(key)
+}
+
+// If no listed key has some start, the keys that have it get a new one, and no other key gets that.
+pub proof fn keeps_start(translation: Translation, start: [u8], key: [u8]) {
+  require start.size > 0
+  require every listed in translation.old_keys { not start.is_prefix_of(listed) }
+
+  spec new_start = translated(translation, start)
+  claim new_start.is_prefix_of(translated(translation, key)) == start.is_prefix_of(key)
+  claim new_start.last() == start.last()
+
+  if start.is_prefix_of(key) {
+    start_is_kept(translation, start, key)
+  } else if key.less(start) {
+    keeps_less(translation, key, start)
+  } else {
+    start_is_not_gained(translation, start, key)
+  }
+
+  start_is_kept(translation, start, start)
 }
 
 // Every listed key becomes as short as the number of keys allows.

@@ -17,14 +17,14 @@ spec fn common_start(a: [u8], b: [u8]) -> Int {
   if a.size == 0 or b.size == 0 or a[0] != b[0] { 0 } else { 1 + common_start(a[1..], b[1..]) }
 }
 
-spec fn spelled(number: Int, width: Int) -> [u8] {
+pub spec fn spelled(number: Int, width: Int) -> [u8] {
   claim result.size == max(width, 0) and every c in result { 'a' <= c <= 'z' }
 
   if width <= 0 { return [] }
   spelled(number / 26, width - 1) + [u8('a' + number.floor_mod(26))]
 }
 
-proof fn spelling_keeps_order(a: Int, b: Int, width: Int) {
+pub proof fn spelling_keeps_order(a: Int, b: Int, width: Int) {
   require 0 <= width, 0 <= a < b < 26.power(width)
   claim is_apart(spelled(a, width), spelled(b, width))
   decreases b
@@ -33,7 +33,7 @@ proof fn spelling_keeps_order(a: Int, b: Int, width: Int) {
 }
 
 // A key between two others starts with whatever they both start with.
-proof fn shares_start(low: [u8], key: [u8], high: [u8], size: Int) {
+pub proof fn shares_start(low: [u8], key: [u8], high: [u8], size: Int) {
   require low.less(key), key.less(high)
   require 0 <= size <= min(low.size, high.size), low[..size] == high[..size]
   claim size < key.size and key[..size] == low[..size]
@@ -79,5 +79,70 @@ proof fn keeps_less(translation: Translation, a: [u8], b: [u8]) {
     }
 
     less_past(new_a, new_b, fresh[rank - 1].size + 1)
+  }
+}
+
+// How much a translation cuts from the front of a key in the gap with this rank.
+spec fn cut_size(keys: [SortKey], rank: Int) -> Int {
+  if 0 < rank < keys.size { common_start(keys[rank - 1], keys[rank]) } else { 0 }
+}
+
+// What a translation puts in its place.
+spec fn gap_name(translation: Translation, rank: Int) -> [u8] {
+  if 0 < rank <= translation.fresh_keys.size {
+    translation.fresh_keys[rank - 1] + [dot]
+  } else {
+    [dot]
+  }
+}
+
+proof fn unlisted_keeps_its_end(translation: Translation, key: [u8]) {
+  spec keys = translation.old_keys
+  spec rank = rank_of(keys, key)
+
+  require key.size > 0, rank == 0 or keys[rank - 1] != key
+
+  spec cut = cut_size(keys, rank)
+  claim 0 <= cut < key.size
+    and translated(translation, key) == gap_name(translation, rank) + key[cut..]
+  claim rank == 0 or key[..cut] == keys[rank - 1][..cut]
+
+  if 0 < rank < keys.size { shares_start(keys[rank - 1], key, keys[rank], cut) }
+}
+
+proof fn start_is_kept(translation: Translation, start: [u8], key: [u8]) {
+  require start.size > 0, start.is_prefix_of(key)
+  require every listed in translation.old_keys { not start.is_prefix_of(listed) }
+  claim translated(translation, start).is_prefix_of(translated(translation, key))
+  claim translated(translation, start).last() == start.last()
+
+  keys = translation.old_keys
+  prove every listed in keys { start.less(listed) == key.less(listed) } by {
+    if start.less(listed) { stays_apart(start, listed, key[start.size..], []) }
+  }
+
+  prove rank_of(keys, start) == rank_of(keys, key)
+  unlisted_keeps_its_end(translation, start)
+  unlisted_keeps_its_end(translation, key)
+}
+
+proof fn start_is_not_gained(translation: Translation, start: [u8], key: [u8]) {
+  require start.size > 0, is_apart(start, key)
+  require every listed in translation.old_keys { not start.is_prefix_of(listed) }
+  claim not translated(translation, start).is_prefix_of(translated(translation, key))
+
+  keys = translation.old_keys
+  fresh = translation.fresh_keys
+  rank = rank_of(keys, start)
+  later_rank = rank_of(keys, key)
+  unlisted_keeps_its_end(translation, start)
+  prove rank <= later_rank
+  if rank == later_rank {
+    unlisted_keeps_its_end(translation, key)
+  } else {
+    prove fresh[later_rank - 1].is_prefix_of(translated(translation, key))
+    if rank > 0 {
+      prove fresh[rank - 1].is_prefix_of(translated(translation, start))
+    }
   }
 }
