@@ -99,7 +99,6 @@ fn list_refusal(names: [Text]) -> Refusal? {
   if names.is_empty() { return :empty_list }
   var listed = Set<Text>()
   for at, name in names {
-    invariant has_no_repeats(names[..at])
     invariant every other: Text { listed.has(other) == names[..at].has(other) }
 
     if listed.has(name) { return :listed_twice(name) }

@@ -59,8 +59,6 @@ pub proof fn a_drag_is_whole(replica: Replica, name: Text) {
       and moves.has(shown.move)
       and every move in moves { has_had(replica.board, move, change.stamp) }
   }
-
-  stamps_differ(replica.journal)
 }
 
 spec fn has_had(board: Board, move: Move, stamp: Stamp) -> Bool {

@@ -4,7 +4,7 @@
 // has the drag's device and change number, and ends in a colon. Other keys only get a colon by
 // copying the start of the key above them. So it takes a screen that shows the drag to make such a
 // key.
-import ./sort_keys { SortKey, between, copies_labels, is_apart, label_end, maker_of, stays_apart }
+import ./sort_keys { SortKey, between, copies_labels, is_apart, label_end, maker_of }
 import ./translation {
   Translation, fresh_key_size, keeps_start, letters, shares_start, spelled, spelling_keeps_order,
   spread_keys, translated, width_for,
@@ -22,10 +22,7 @@ pub fn label_between(low: SortKey?, high: SortKey?, device: Size, number: Size) 
   claim result.size
     <= max(low?.size else 0, high?.size else 0) + "{device}".size + width_for(number) + 2
 
-  key = between(low, high, device)
-  spelling = letters(number, fresh_key_size(number))
-  proof if high is some(below) { stays_apart(key, below, spelling + [label_end], []) }
-  concat([key, spelling, [label_end]])
+  concat([between(low, high, device), letters(number, fresh_key_size(number)), [label_end]])
 }
 
 // Returns ascending keys that are evenly spread. Like any other, each ends in a letter and its
@@ -73,10 +70,7 @@ pub proof fn a_label_names_one_change(
   require is_label_of(label, device, number), is_label_of(label, other_device, other_number)
   claim device == other_device and number == other_number
 
-  prove width_for(number) == width_for(other_number)
-
   width_is_enough(number)
-  width_is_enough(other_number)
   if number < other_number {
     spelling_keeps_order(number, other_number, width_for(number))
   }
@@ -86,8 +80,8 @@ pub proof fn a_label_names_one_change(
   }
 }
 
-// A shortening that was made without a drag gives it a new label, which just the same keys have.
-// That may have lost part of its numbers, but it doesn't look like another change's.
+// A shortening that lists none of a drag's keys gives it a new label, which just the same keys
+// have. That may have lost part of its numbers, but it never looks like another change's.
 pub proof fn a_label_outlasts_a_shortening(
   translation: Translation,
   label: [u8],

@@ -121,9 +121,7 @@ proof fn start_is_kept(translation: Translation, start: [u8], key: [u8]) {
     if start.less(listed) { stays_apart(start, listed, key[start.size..], []) }
   }
 
-  prove rank_of(keys, start) == rank_of(keys, key)
   unlisted_keeps_its_end(translation, start)
-  unlisted_keeps_its_end(translation, key)
 }
 
 proof fn start_is_not_gained(translation: Translation, start: [u8], key: [u8]) {
@@ -131,18 +129,8 @@ proof fn start_is_not_gained(translation: Translation, start: [u8], key: [u8]) {
   require every listed in translation.old_keys { not start.is_prefix_of(listed) }
   claim not translated(translation, start).is_prefix_of(translated(translation, key))
 
+  // In another gap the key starts with another fresh key, and in this one it keeps what differs.
   keys = translation.old_keys
-  fresh = translation.fresh_keys
-  rank = rank_of(keys, start)
-  later_rank = rank_of(keys, key)
   unlisted_keeps_its_end(translation, start)
-  prove rank <= later_rank
-  if rank == later_rank {
-    unlisted_keeps_its_end(translation, key)
-  } else {
-    prove fresh[later_rank - 1].is_prefix_of(translated(translation, key))
-    if rank > 0 {
-      prove fresh[rank - 1].is_prefix_of(translated(translation, start))
-    }
-  }
+  if rank_of(keys, start) == rank_of(keys, key) { unlisted_keeps_its_end(translation, key) }
 }
