@@ -78,6 +78,10 @@ cases, twice the size takes four times as long, or more:
 | Many missed shortenings | A late key goes through each, and grows with each. | 13 s for 100 moves that missed 8,000 |
 | Many drops in one gap while offline | Keys grow, and each drop compares them all. | 1 s for 3,000 drops, 24 s for 10,000 |
 
+A drag of 10,000 cards takes under 0.1 s, and one of a million takes about 3 s. But a drag's keys are
+often longer than the default `--max-key`, so a day with drags has many more shortenings. With 2,000
+cards, 5 devices and 10,000 steps, it takes 1 s without drags, and 10 s and 320 MB with `--drags 30`.
+
 ## What's proved
 The numbers are those of the rules in NOTES.md. The proofs are about calls that return, so they don't
 rule out a panic or a loop that never ends.
@@ -90,6 +94,18 @@ rule out a panic or a loop that never ends.
 - **Drops (7).** A card that's on the screen, or has a new name, can be dropped at any spot on it. The
   card is then at that spot, whatever the clocks say. No other card moves, or has its key. The move
   that goes in the journal has that key, and names the shortening that the key was made under.
+- **Drags (7).** A drag is refused in just the cases that NOTES.md lists, and then changes nothing.
+  Otherwise it takes just the cards that its line names on that screen. They land at the spot in order,
+  with no card of any column among them, whatever the clocks say, and no other card moves. Beyond the
+  length of a key in their own column, their keys only take room for two more characters, the change's
+  number, the card's position, and the device's number twice.
+- **Together (8).** A drag's cards stay in order, as under Late moves. They share a label that no other
+  change has, and only a key with that label sorts between them. A drop or another drag only gets it
+  from a card on its own screen. A shortening that lists no key with the label gives just those keys a
+  new one, which never looks like another change's. Each of these steps is proved. That they add up to
+  rule 8 over a whole run is only tested.
+- **All or none (9).** A drag is one change. A device that shows one card where a drag put it has each
+  of the others there too, unless that one has a later move or was deleted.
 - **Late moves (3).** Every card's key has been through each shortening since the one that its move
   names. Two cards that one screen shows are in the same order on any device that has applied all of
   that screen's changes, unless one of the two has been moved again or deleted.
@@ -99,13 +115,14 @@ rule out a panic or a loop that never ends.
   device's number, and as much again each time that the board's cards double.
 - **Actions.** Any card or column on the screen can be deleted, except the fallback, and a column with
   a new name can be added. The designated node can always shorten keys, and no other can. A change is
-  stamped with its device, and with that device's time unless the move that it replaces is later.
+  stamped with its device, and with that device's time unless a move that it replaces is later.
 - **Agreement (5).** Two devices that have applied the same changes show the same board and list the
   same lost moves, in whatever order the changes came. No change is applied twice. Each card that
   nobody deleted is where its move with the greatest stamp put it.
 - **No move vanishes (6).** Each move that a device has applied is on its board, was replaced by
   someone whose screen showed it, or else is in its list of lost moves. That list has no other move,
   and none twice. Each is listed against its card's next move, or its first deletion if there's none.
+  A drag counts as a move for each card, and those that lost are listed in the drag's order.
 - **Crashes (6).** When a node takes an action, its whole journal is saved before it has anything to
   send. What's saved stays saved, and a restart gets that journal back.
 - **Catching up.** A replica applies another's change exactly when it's the next from that device, and
@@ -118,14 +135,17 @@ of the network, the simulation and the printed report.
 ## What's only tested
 Generated runs compare every screen with a plain model that has no keys. They have clocks that are
 right, stopped, jumping or skewed, device numbers of up to three digits, and fresh keys of one or two
-letters. Other runs add losses, delays and crashes. They and the examples check:
+letters, with drags and without. Other runs add losses, delays and crashes. They and the examples check:
 - that devices catch up, and that equal counts of changes mean the same changes, even after crashes
 - that a node passes on the actions and changes that it's given, and restarts from its own disk
 - that the greater stamp is the later move by the clocks, and how ties are settled
 - that what a move lost to was made without seeing it
 - that two cards that one device dropped never have the same key on another's screen
+- that only someone who had seen a drag comes between its cards, on any screen of a whole run
+- that `--drags` makes its share of drags, and which fault a refusal names
 - that no overgrown key is left, and that columns are shown from the oldest to the newest
 - reading scripts, and printing the report
 
 Checked at run time: that every key is well formed, that a move never comes before the shortening
-that it names, and that a saved journal replays.
+that it names, that a saved journal replays, and on every drag, that no card on the screen already has
+its label. The claim that no card of another column is among a drag's rests on that check.
