@@ -1,7 +1,7 @@
 // Chooses the keys for cards that are dropped on a screen.
 import ./boards { Board }
 import ./drag_keys { is_label_of, keys_under, label_between }
-import ./sort_keys { SortKey, between, label_end, maker_of }
+import ./sort_keys { SortKey, between, label_end, maker_of, stays_apart }
 import ./translation { width_for }
 
 // Where in a column a card is dropped.
@@ -89,12 +89,19 @@ pub fn keys_for_drag(
   }
 
   above = key_above(board, column, spot)
-  label = label_between(above, next_key(board, column, above), device, number)
+  below = next_key(board, column, above)
+  label = label_between(above, below, device, number)
   if board.cards.any((_, card) => card.key.starts_with(label)) {
     panic("no two changes have the same device and number")
   }
 
   keys = keys_under(label, count, device)
+
+  // Whatever follows the label, a key is still in the gap. Saying so keeps the proof quick.
+  prove every key in keys { is_between(key, above, below) } by {
+    if below is some(end) { stays_apart(label, end, key[label.size..], []) }
+  }
+
   prove has_shown_labels(board, label[..label.size - 1])
   prove have_label(board, keys, label.size, device, number)
   keys
