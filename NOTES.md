@@ -1,9 +1,10 @@
 # Notes
 
 ## Open questions
-- **Should the message for an unknown action list the drags?** It doesn't, since a script without
-  drags has to print what it did before them. A line that starts with `drag` or `add cards` and can't
-  be read gets a list of the drags.
+- **Should a clearing also take earlier losses that its own screen didn't list?** It doesn't, though
+  it's meant to draw a line under the whole team's day so far. A device can't tell whether a loss that
+  it hasn't heard of was ever listed anywhere, so a move made offline could vanish unreported, against
+  rule 6. Such losses are still listed afterwards. For a clean slate, sync every device and then clear.
 
 ## Rules that must always hold
 1. Every live card is on my board exactly once, in one column.
@@ -12,12 +13,14 @@
 4. A card whose column is deleted shows up in the fallback column.
 5. Devices that have heard of the same changes show the same board and the same lost moves.
 6. A move never just vanishes: it stands, is replaced by someone who saw it, or is reported as lost.
-   That holds even if my device crashes.
+   That holds even if my device crashes. Only someone whose screen lists a lost move can clear it.
 7. A card goes exactly where I drop it, and no other card moves.
 8. Cards that I drag together stay together and in order on every screen, until they're moved or
    deleted. Only a card dropped by someone who had seen the drag can come between them, however often
    keys are shortened, and in the fallback column too.
 9. A device has all of a drag or none, whatever is lost or crashes.
+10. Clearing the lost moves changes no card, column or key.
+11. A move that I've cleared is never listed on my screen again, even if my device crashes.
 
 Rules 1 to 7 hold for each card of a drag.
 
@@ -31,7 +34,11 @@ Rules 1 to 7 hold for each card of a drag.
 - A device may stay offline for ever, and there may be any number of devices.
 - A move is lost if it no longer stands, and nobody who saw it there moved or deleted the card. It's
   listed against the card's next move, or its first deletion if there's none. It stays listed when the
-  card moves on, unless a late change shows that someone had seen it there and replaced it after all.
+  card moves on, until it's cleared, or a late change shows that someone had seen it there and replaced
+  it after all.
+- A clearing takes just the moves that its screen lists, card by card for a drag. A move that still
+  stood there is listed if it loses later. A cleared move stays cleared, even if a late change gives it
+  another winner. Clearings that are made at once add up.
 - A move always beats the one that its device was showing, even if its clock is behind. It then
   takes that move's time. Of two moves with one time, the one at the end of the longer chain of such
   moves wins, and only if those are equal, the device that's listed later.
@@ -64,3 +71,6 @@ Rules 1 to 7 hold for each card of a drag.
   packets has only those that `--loss` drops.
 - An action takes 1 ms, and `sync` runs at least to the next whole second.
 - A script stops at an action that its device's screen doesn't allow, or on a crashed device.
+- The message for an unknown action lists every action. An action that starts with `clear` and can't be
+  read gets it too, and one that starts with `drag` or `add cards` gets a list of the drags. A line with
+  no device's name, even `clear lost moves`, is told that it needs one.
