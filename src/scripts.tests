@@ -91,7 +91,12 @@ test mistake_in {
 }
 
 test "an unknown action is met with a list of the known ones" {
-  expect mistake_in("devices ann\nann:").starts_with("2: expected add column NAME, add card")
+  line = each("", "dance")
+  expect mistake_in("devices ann\nann: {line}")
+    == "2: expected add column NAME, add card NAME to COLUMN, move CARD to COLUMN, "
+      + "add cards NAMES to COLUMN, drag cards CARDS to COLUMN, drag range FIRST LAST to COLUMN, "
+      + "drag fallen COLUMN to COLUMN, delete column NAME, delete card NAME, "
+      + "shorten, offline, online, crash or restart"
 }
 
 test "a drag that can't be read is met with a list of the drags" {
