@@ -19,6 +19,7 @@ pub type Action =
   | drag(Drag)
   | delete_card(Text)
   | shorten
+  | clear_lost_moves
 
 pub type Refusal =
   | no_column(Text)
@@ -68,6 +69,7 @@ pub fn Action.refusal(self, board: Board, device: Size) -> Refusal? {
     :drag(drag) => drag.refusal(board)
     :delete_card(name) => if board.cards.has(name) { none } else { :no_card(name) }
     :shorten => if device == designated { none } else { :not_designated }
+    :clear_lost_moves => none
   }
 }
 

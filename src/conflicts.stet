@@ -8,15 +8,18 @@ part proofs/conflicts
 // The winner is a move or a deletion of the same card, which was made without seeing this move.
 pub data LostMove { move: Move, stamp: Stamp, winner: Frozen<Change> }
 
+pub fn LostMove.id(self) -> MoveId { MoveId { card: @move.card, stamp: @stamp } }
+
 // What has been done to one card.
 type History { moves: List<Frozen<Change>> = [], deletions: List<Frozen<Change>> = [] }
 
 // Returns the moves that no longer stand, though nobody who saw one there moved or deleted its
-// card. They're in the order of their stamps, and those of one drag are in the drag's order.
+// card, apart from those that have been cleared. They're in the order of their stamps, and those of
+// one drag are in the drag's order.
 pub fn lost_moves(journal: [Frozen<Change>]) -> List<LostMove> {
   proved require is_in_sequence(journal)
 
-  // Every move that lost is listed.
+  // Every move that lost is listed, unless it has been cleared.
   claim every change in journal { lists_losses_of(result, change, journal) }
 
   // No other is, and each is listed against what it lost to.
@@ -25,6 +28,7 @@ pub fn lost_moves(journal: [Frozen<Change>]) -> List<LostMove> {
   claim is_in_report_order(result)
 
   replaced = Set.of(journal.flat_map(change => change.replaces))
+  cleared = cleared_moves(journal)
   in_order = journal.sorted_by(change => change.stamp)
   proof sorted_stamps_ascend(journal, in_order)
   by_card = histories(in_order)
@@ -49,14 +53,14 @@ pub fn lost_moves(journal: [Frozen<Change>]) -> List<LostMove> {
       }
 
       invariant every done in 0..position {
-        if has_lost(journal, dropped[done].card, change.stamp) {
+        if is_open_loss(journal, dropped[done].card, change.stamp) {
           lists(lost, dropped[done].card, change.stamp)
         }
       }
 
-      prove replaced.has(MoveId { card: move.card, stamp: change.stamp })
-        == is_replaced(journal, move.card, change.stamp)
-      if replaced.has(MoveId { card: move.card, stamp: change.stamp }) { continue }
+      id = MoveId { card: move.card, stamp: change.stamp }
+      prove replaced.has(id) == is_replaced(journal, move.card, change.stamp)
+      if replaced.has(id) or cleared.has(id) { continue }
       winner = by_card[move.card].winner_over(change.stamp) else {
         proof stands_without_winner(journal, by_card[move.card], move.card, change.stamp)
         continue
@@ -73,6 +77,15 @@ pub fn lost_moves(journal: [Frozen<Change>]) -> List<LostMove> {
   }
 
   lost
+}
+
+fn cleared_moves(journal: [Frozen<Change>]) -> Set<MoveId> {
+  var cleared = Set<MoveId>()
+  for change in journal {
+    if change.effect is :clear(ids) { cleared.extend(ids) }
+  }
+
+  cleared
 }
 
 // Had the next move's device seen the move with this stamp, it would have shown it, and so replaced
@@ -103,7 +116,7 @@ fn histories(in_order: [Frozen<Change>]) -> Map<Text, History> {
     match change.effect {
       :moves(dropped) => add_moves(edit by_card, dropped, change)
       :delete_card(card) => by_card.get_or_insert(card, History {}).deletions.push(change)
-      :add_column(_) | :delete_column(_) | :shorten(_) => {}
+      :add_column(_) | :delete_column(_) | :shorten(_) | :clear(_) => {}
     }
   }
 
@@ -125,8 +138,8 @@ fn add_moves(edit by_card: Map<Text, History>, dropped: [Move], change: Frozen<C
   }
 }
 
-// A move never just vanishes. It's on the board, someone who saw it there replaced it, or it's
-// listed as lost. A move that's listed is neither of the others.
+// A move never just vanishes. It's on the board, someone who saw it there replaced it, it's
+// listed as lost, or it has been cleared. A move that's listed is none of the others.
 pub proof fn no_move_vanishes(replica: Replica, change: Frozen<Change>, move: Move) {
   require replica.journal.has(change), has_move(change, move)
 
@@ -134,8 +147,9 @@ pub proof fn no_move_vanishes(replica: Replica, change: Frozen<Change>, move: Mo
     and card.stamp == change.stamp
     and card.move == move
   spec was_replaced = is_replaced(replica.journal, move.card, change.stamp)
+  spec was_cleared = is_cleared(replica.journal, move.card, change.stamp)
   claim lists(lost_moves(replica.journal), move.card, change.stamp)
-    == (not stands and not was_replaced)
+    == (not stands and not was_replaced and not was_cleared)
 
   stamps_differ(replica.journal)
 }
@@ -161,7 +175,7 @@ pub spec fn lists(report: [LostMove], card: Text, stamp: Stamp) -> Bool {
 
 pub spec fn lists_losses_of(report: [LostMove], change: Change, journal: [Frozen<Change>]) -> Bool {
   every move in moves_of(change) {
-    if has_lost(journal, move.card, change.stamp) { lists(report, move.card, change.stamp) }
+    if is_open_loss(journal, move.card, change.stamp) { lists(report, move.card, change.stamp) }
   }
 }
 
@@ -176,6 +190,10 @@ pub spec fn is_listed_before(a: LostMove, b: LostMove) -> Bool {
   a.stamp < b.stamp or (a.stamp == b.stamp and a.move.key < b.move.key)
 }
 
+pub spec fn is_open_loss(journal: [Frozen<Change>], card: Text, stamp: Stamp) -> Bool {
+  has_lost(journal, card, stamp) and not is_cleared(journal, card, stamp)
+}
+
 pub spec fn has_lost(journal: [Frozen<Change>], card: Text, stamp: Stamp) -> Bool {
   not is_replaced(journal, card, stamp) and any other in journal {
     deletes(other, card) or (moves(other, card) and stamp < other.stamp)
@@ -186,9 +204,16 @@ pub spec fn is_replaced(journal: [Frozen<Change>], card: Text, stamp: Stamp) -> 
   any change in journal { change.replaces.has(MoveId { card, stamp }) }
 }
 
+pub spec fn is_cleared(journal: [Frozen<Change>], card: Text, stamp: Stamp) -> Bool {
+  any change in journal {
+    change.effect is :clear(ids) and ids.has(MoveId { card, stamp })
+  }
+}
+
 pub spec fn is_true_report(journal: [Frozen<Change>], lost: LostMove) -> Bool {
   (any change in journal { change.stamp == lost.stamp and has_move(change, lost.move) })
     and not is_replaced(journal, lost.move.card, lost.stamp)
+    and not is_cleared(journal, lost.move.card, lost.stamp)
     and journal.has(lost.winner)
     and is_winner(journal, lost)
 }

@@ -79,3 +79,66 @@ test "moving one card of a drag replaces only that card's move" {
   catch_up(edit bob, ann)
   expect lost_moves(bob.journal).map(lost => lost.move.card) == ["b"]
 }
+
+// Ann's move of a at 1s has lost to Bob's at 3s. They both list that, and the office has heard of
+// neither move.
+fn after_one_loss() -> (Replica, Replica, Replica) {
+  var (office, ann, bob) = three_replicas()
+  ann.act(move("a", "done"), 1s)
+  bob.act(move("a", "todo"), 3s)
+  catch_up(edit ann, bob)
+  catch_up(edit bob, ann)
+  (office, ann, bob)
+}
+
+test "a clearing empties its own list at once, and another's when it arrives" {
+  var (_, ann, bob) = after_one_loss()
+  board = ann.board
+  ann.act(:clear_lost_moves, 4s)
+  expect losses(ann).is_empty() and losses(bob) == [(1s, 3s)]
+
+  catch_up(edit bob, ann)
+  expect losses(bob).is_empty() and ann.board == board and bob.board == board
+}
+
+test "a cleared move stays cleared when it gets another winner, whose own loss is listed" {
+  var (office, ann, _) = after_one_loss()
+  office.act(move("a", "unsorted"), 2s)
+  ann.act(:clear_lost_moves, 4s)
+  catch_up(edit ann, office)
+  expect losses(ann) == [(2s, 3s)]
+}
+
+test "a clearing leaves a loss that its device hadn't heard of" {
+  var (office, ann, _) = after_one_loss()
+  office.act(:clear_lost_moves, 4s)
+  catch_up(edit ann, office)
+  expect losses(ann) == [(1s, 3s)]
+}
+
+test "a move that stood at a clearing is listed when it loses, even if part of its drag was cleared" {
+  var (office, ann, bob) = three_replicas()
+  ann.act(drag(:cards(["a", "b"]), "done"), 1s)
+  bob.act(move("a", "todo"), 2s)
+  office.act(each(move("b", "todo"), :delete_card("b")), 3s)
+  catch_up(edit ann, bob)
+  ann.act(:clear_lost_moves, 4s)
+  catch_up(edit ann, office)
+  expect losses(ann) == [(1s, 3s)]
+}
+
+test "clearings that are made at once add up" {
+  var (office, ann, bob) = after_one_loss()
+  ann.act(move("b", "done"), 4s)
+  bob.act(move("c", "done"), 5s)
+  office.act(drag(:cards(["b", "c"]), "unsorted"), 6s)
+  catch_up(edit ann, office)
+  catch_up(edit bob, office)
+  expect losses(ann) == [(1s, 3s), (4s, 6s)] and losses(bob) == [(1s, 3s), (5s, 6s)]
+
+  ann.act(:clear_lost_moves, 7s)
+  bob.act(:clear_lost_moves, 7s)
+  catch_up(edit ann, bob)
+  catch_up(edit bob, ann)
+  expect losses(ann).is_empty() and losses(bob).is_empty()
+}

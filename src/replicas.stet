@@ -7,6 +7,7 @@ import ./boards {
   Board, Move, MoveId, Stamp, equal_boards_look_alike, fallback, has_each_card_once, is_above,
   late_moves_keep_their_place,
 }
+import ./conflicts { lost_moves }
 import ./drops { Spot, has_shown_labels, have_label, is_at_spot, key_for_drop, keys_for_drag }
 import ./selections { is_allowed, is_list_of, takes }
 import ./sort_keys { maker_of }
@@ -23,6 +24,9 @@ pub type Effect =
   | moves(List<Move>)  // of the cards that were dropped together, from the top down
   | delete_card(Text)
   | shorten(Frozen<Translation>)
+  // The lost moves that its screen listed. A time or a version in their place would also cover
+  // moves that nobody has yet seen lose, and those would vanish unreported.
+  | clear(List<MoveId>)
 
 pub type Change {
   pub readonly stamp: Stamp,
@@ -178,6 +182,7 @@ pub fn Replica.act(edit self, action: Action, now: Duration) {
     :drag(drag) => @make_moves(@moves_for(drag), now)
     :delete_card(name) => @make(:delete_card(name), now)
     :shorten => @make(:shorten(Frozen.of(@board.fresh_keys())), now)
+    :clear_lost_moves => @make(:clear(lost_moves(@journal).map(lost => lost.id())), now)
   }
 }
 
@@ -194,6 +199,7 @@ spec fn records(change: Change, action: Action, after: Board) -> Bool {
     :add_column(name) => change.effect == :add_column(name)
     :delete_column(name) => change.effect == :delete_column(name)
     :shorten => change.effect is :shorten(_)
+    :clear_lost_moves => change.effect is :clear(_)
   }
 }
 
@@ -245,7 +251,7 @@ spec fn touches(effect: Effect, card: Text) -> Bool {
   match effect {
     :moves(moves) => moves.any(move => move.card == card)
     :delete_card(name) => name == card
-    :add_column(_) | :delete_column(_) | :shorten(_) => false
+    :add_column(_) | :delete_column(_) | :shorten(_) | :clear(_) => false
   }
 }
 
@@ -316,7 +322,7 @@ fn Replica.shown_moves(self, effect: Effect) -> List<MoveId> {
   match effect {
     :moves(moves) => moves.filter_map(move => @shown_move(move.card))
     :delete_card(name) => if @shown_move(name) is some(id) { [id] } else { [] }
-    :add_column(_) | :delete_column(_) | :shorten(_) => []
+    :add_column(_) | :delete_column(_) | :shorten(_) | :clear(_) => []
   }
 }
 
@@ -389,6 +395,7 @@ fn Replica.apply(edit self, take change: Frozen<Change>) {
     :moves(moves) => @board.place_all(moves, change.stamp)
     :delete_card(name) => @board.delete_card(name)
     :shorten(translation) => @board.shorten(translation)
+    :clear(_) => {}
   }
 
   @version[change.stamp.device] += 1
