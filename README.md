@@ -46,6 +46,7 @@ Names are single words. A word that starts with `#` begins a comment. Lines end 
 | `ann: drag fallen review to done` | Moves all that her screen shows as from deleted column `review`. |
 | `ann: delete card docs` | Deletes it for good. |
 | `office: shorten` | Shortens keys now. That also happens by itself when a key is longer than `--max-key`. |
+| `ann: clear lost moves` | Takes the lost moves that her screen lists off it for good, and off each other screen that hears of this. |
 | `ann: offline`, `ann: online` | An offline device can still act. |
 | `ann: crash`, `ann: restart` | A crashed device keeps only what it had saved. |
 | `wait 2s` | Lets time pass. |

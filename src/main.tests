@@ -415,3 +415,221 @@ test "--drags is from 0 to 100, and without it a seed makes the day that it alwa
     }
   })
 }
+
+// Ann and Bob go offline with the cards a, b and c, and then come these lines. Returns the reports.
+fn after_parting(lines: Str, options: Str = "--loss 0 --max-delay 0s --max-key 1000") -> Text {
+  script = """
+    devices office ann bob
+    office: add column todo
+    office: add column doing
+    office: add column done
+    office: add cards a b c to todo
+    sync
+    ann: offline
+    bob: offline
+    {lines}
+    """
+
+  ran = run_command("run - --brief {options}", input: script)
+  expect ran.exit_code == 0 and ran.stderr == ""
+  ran.stdout
+}
+
+const ann_loses_a: Str = """
+  ann: move a to doing
+  bob: move a to done
+  ann: online
+  bob: online
+  wait 10s
+  """
+
+const a_is_done: Str = "todo: b c\n  doing:\n  done: a\n  unsorted:"
+
+test "a clearing empties every device's list" with scenarios {
+  with_tool(() => {
+    expect after_parting("{ann_loses_a}\nshow\nann: clear lost moves\nsync") == """
+      == Boards ==
+
+      office, ann, bob
+        {a_is_done}
+        Lost moves:
+          a: ann's move to doing at 1s lost to bob's move to done at 1.001s
+
+      == Boards ==
+
+      office, ann, bob
+        {a_is_done}
+        Lost moves: none
+
+      """
+  })
+}
+
+test "a clearing that's made offline survives a crash, and spreads later" with scenarios {
+  lines = """
+    {ann_loses_a}
+    bob: offline
+    bob: clear lost moves
+    bob: crash
+    bob: restart
+    wait 5s
+    show
+    office: shorten
+    bob: online
+    sync
+    """
+
+  with_tool(() => {
+    expect after_parting(lines) == """
+      == Boards ==
+
+      office, ann
+        {a_is_done}
+        Lost moves:
+          a: ann's move to doing at 1s lost to bob's move to done at 1.001s
+
+      bob (offline)
+        {a_is_done}
+        Lost moves: none
+
+      == Boards ==
+
+      office, ann, bob
+        {a_is_done}
+        Lost moves: none
+
+      """
+  })
+}
+
+test "a clearing takes 1 ms, and a card's later losses are listed" with scenarios {
+  lines = """
+    {ann_loses_a}
+    office: clear lost moves
+    wait 10s
+    ann: offline
+    bob: offline
+    bob: move a to doing
+    ann: move a to todo at top
+    ann: online
+    bob: online
+    sync
+    """
+
+  with_tool(() => {
+    expect after_parting(lines) == """
+      == Boards ==
+
+      office, ann, bob
+        todo: a b c
+        doing:
+        done:
+        unsorted:
+        Lost moves:
+          a: bob's move to doing at 21.003s lost to ann's move to todo at 21.004s
+
+      """
+  })
+}
+
+test "two devices clear a drag's losses at once" with scenarios {
+  lines = """
+    ann: drag cards c b a to doing
+    bob: move c to done
+    bob: delete card a
+    ann: online
+    bob: online
+    sync
+    show
+    ann: offline
+    bob: offline
+    ann: clear lost moves
+    bob: clear lost moves
+    ann: online
+    bob: online
+    sync
+    """
+
+  columns = "todo:\n  doing: b\n  done: c\n  unsorted:"
+  with_tool(() => {
+    expect after_parting(lines) == """
+      == Boards ==
+
+      office, ann, bob
+        {columns}
+        Lost moves:
+          c: ann's move to doing at 1s lost to bob's move to done at 1.001s
+          a: ann's move to doing at 1s lost to bob's deletion at 1.002s
+
+      == Boards ==
+
+      office, ann, bob
+        {columns}
+        Lost moves: none
+
+      """
+  })
+}
+
+test "a device that was down gets a clearing from one that didn't make it" with scenarios {
+  lines = """
+    {ann_loses_a}
+    sync
+    office: crash
+    ann: clear lost moves
+    sync
+    ann: crash
+    office: restart
+    sync
+    """
+
+  with_tool(() => {
+    expect after_parting(lines, "--loss 60 --max-delay 3s") == """
+      == Boards ==
+
+      office, bob
+        {a_is_done}
+        Lost moves: none
+
+      ann
+        Crashed
+
+      """
+  })
+}
+
+test "a move from before a clearing doesn't vanish if no screen had listed it" with scenarios {
+  lines = """
+    ann: move a to doing
+    bob: move a to done
+    office: clear lost moves
+    ann: clear lost moves
+    bob: clear lost moves
+    ann: online
+    bob: online
+    sync
+    """
+
+  with_tool(() => {
+    expect after_parting(lines) == """
+      == Boards ==
+
+      office, ann, bob
+        {a_is_done}
+        Lost moves:
+          a: ann's move to doing at 1s lost to bob's move to done at 1.001s
+
+      """
+  })
+}
+
+test "an empty list can be cleared, but not on a crashed device" with scenarios {
+  clear = "ann: clear lost moves\n"
+  stdout = "== Boards ==\n\nann\n  unsorted:\n  Lost moves: none\n"
+  with_tool(() => {
+    expect run_command("run - --brief", input: "devices ann\n{clear}{clear}")
+      == CommandResult { exit_code: 0, stdout }
+    expect run_command("run -", input: "devices office ann\nann: crash\n{clear}")
+      == CommandResult { exit_code: 1, stderr: "cards: line 3: ann: the device has crashed\n" }
+  })
+}

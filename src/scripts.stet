@@ -93,6 +93,7 @@ fn parse_action(words: [Str]) -> Action {
     ["add", "cards", ..] | ["drag", ..] => :drag(parse_drag(words))
     ["delete", "card", name] => :delete_card(name)
     ["shorten"] => :shorten
+    ["clear", "lost", "moves"] => :clear_lost_moves
     else => fail Problem { message: expected_action }
   }
 }
@@ -100,7 +101,7 @@ fn parse_action(words: [Str]) -> Action {
 const expected_action: Str = "expected add column NAME, add card NAME to COLUMN, "
   + "move CARD to COLUMN, add cards NAMES to COLUMN, drag cards CARDS to COLUMN, "
   + "drag range FIRST LAST to COLUMN, drag fallen COLUMN to COLUMN, delete column NAME, "
-  + "delete card NAME, shorten, offline, online, crash or restart"
+  + "delete card NAME, shorten, clear lost moves, offline, online, crash or restart"
 
 fn parse_drag(words: [Str]) -> Drag {
   match words {

@@ -17,6 +17,7 @@ test "every kind of line is read" {
     wait 1.5s
     sync
     show
+    ann: clear lost moves
     """)
 
   expect script.devices == ["office", "ann"]
@@ -33,6 +34,7 @@ test "every kind of line is read" {
     (13, :wait(1.5s)),
     (14, :sync),
     (15, :show),
+    (16, :act(1, :clear_lost_moves)),
   ]
 }
 
@@ -91,12 +93,12 @@ test mistake_in {
 }
 
 test "an unknown action is met with a list of the known ones" {
-  line = each("", "dance")
+  line = each("", "dance", "clear", "clear everything", "clear lost", "clear lost moves now")
   expect mistake_in("devices ann\nann: {line}")
     == "2: expected add column NAME, add card NAME to COLUMN, move CARD to COLUMN, "
       + "add cards NAMES to COLUMN, drag cards CARDS to COLUMN, drag range FIRST LAST to COLUMN, "
       + "drag fallen COLUMN to COLUMN, delete column NAME, delete card NAME, "
-      + "shorten, offline, online, crash or restart"
+      + "shorten, clear lost moves, offline, online, crash or restart"
 }
 
 test "a drag that can't be read is met with a list of the drags" {
