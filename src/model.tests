@@ -24,6 +24,7 @@ data Deed {
 type Model {
   deeds: List<Deed> = [],
   shown_above: Set<(Int, Int)> = Set(),  // pairs of drops, as any screen has ever shown them
+  ever_listed: Set<Int> = Set(),         // the drops that any screen has listed as lost
 }
 
 fn Deed.drop(self) -> Drop? {
@@ -112,7 +113,7 @@ fn Model.act(edit self, edit replica: Replica, action: Action, now: Duration) {
     })
   }
 
-  if action is :add_card(_) | :move_card(_) | :drag(_) | :shorten {
+  if action is :add_card(_) | :move_card(_) | :drag(_) | :shorten | :clear_lost_moves {
     expect replica.board.view() == expected
   }
 }
@@ -175,7 +176,7 @@ fn Model.check(edit self, replica: Replica) {
   check_columns(replica, known)
   @check_cards(replica, known)
   @check_drags(replica, known)
-  check_lost_moves(replica, known)
+  @check_lost_moves(replica, known)
 }
 
 fn check_columns(replica: Replica, known: [Deed]) {
@@ -230,13 +231,30 @@ fn Model.check_drags(self, replica: Replica, known: [Deed]) {
   }
 }
 
-fn check_lost_moves(replica: Replica, known: [Deed]) {
+// The drops that no longer stand, and that nobody who saw them replaced.
+fn losers(known: [Deed]) -> Set<Int> {
   drops = standing(known)
   seen = Set.of(known.filter_map(deed => deed.saw))
+  var ids = Set<Int>()
+  for deed in known {
+    drop = deed.drop() else continue
+    if drops.get(drop.card) != deed.id and not seen.has(deed.id) { ids.add(deed.id) }
+  }
+
+  ids
+}
+
+fn Model.check_lost_moves(edit self, replica: Replica, known: [Deed]) {
+  lost_ids = losers(known)
+  var cleared = Set<Int>()
+  for clearing in known.filter(deed => deed.action is :clear_lost_moves) {
+    cleared.add_all(losers(known.filter(deed => deed.is_in(clearing.knew))))
+  }
+
   var expected = List<(Text, Text, Reported, Reported)>()
   for at, deed in known {
     drop = deed.drop() else continue
-    if drops.get(drop.card) == deed.id or seen.has(deed.id) { continue }
+    if not lost_ids.has(deed.id) or cleared.has(deed.id) { continue }
     winner = known[at + 1..].first_where(later => later.drop()?.card == drop.card)
       else known.first_where(other => other.action == :delete_card(drop.card))
       else panic("a drop stands unless there's a later one or a deletion")
@@ -245,7 +263,11 @@ fn check_lost_moves(replica: Replica, known: [Deed]) {
     expect not deed.is_in(winner.knew)
 
     expected.push((drop.card, drop.column, deed.reported(), winner.reported()))
+    @ever_listed.add(deed.id)
   }
+
+  // No move vanishes without some screen having listed it.
+  expect @ever_listed.has_all(lost_ids)
 
   expect lost_moves(replica.journal).map(lost => {
     (lost.move.card, lost.move.column, reported(lost.stamp), reported(lost.winner.stamp))
@@ -289,6 +311,7 @@ fn Model.run(
   clocks: Clocks,
   card_names: Size,
   drag_chance: F64 = 0.0,
+  with_clearings: Bool = false,
 ) {
   var rng = random.new(seed)
   gossip_chance = 0.1 + 0.5 * rng.float()
@@ -297,7 +320,9 @@ fn Model.run(
     if rng.chance(gossip_chance) {
       gossip(edit rng, edit replicas, at)
     } else {
-      action = if rng.chance(drag_chance) {
+      action: Action = if with_clearings and rng.chance(0.1) {
+        :clear_lost_moves
+      } else if rng.chance(drag_chance) {
         any_drag(edit rng, replicas[at], card_names)
       } else {
         any_action(edit rng, replicas[at], card_names)
@@ -346,6 +371,12 @@ test "the model holds with drags and long device numbers" (seed: u64) {
   var model = Model {}
   var replicas = model.similar_replicas(4)
   model.run(edit replicas, seed, Clocks.all[Int(seed % 4)], card_names: 34, drag_chance: 0.5)
+}
+
+test "the model holds with clearings, whatever the clocks say" (seed: u64) {
+  var model = Model {}, replicas = List.filled_by(3, device => Replica(device, 3))
+  clocks = Clocks.all[Int(seed % 4)]
+  model.run(edit replicas, seed, clocks, card_names: 9, drag_chance: 0.3, with_clearings: true)
 }
 
 // Cards come and go, so a device uses a gap again while others still show what was there before.

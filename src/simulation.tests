@@ -1,4 +1,4 @@
-import ./boards { Board }
+import ./boards { Board, MoveId }
 import ./conflicts { lost_moves }
 import ./helpers { add, any_action, any_drag, move, outline }
 import ./replicas { Change, Replica }
@@ -103,5 +103,48 @@ test "whatever is lost, delayed or crashes, every action reaches every device on
     expect made.all(change => replica.journal.count(each => each == change) == 1)
     expect replica.board == simulation.replica(0).board
     expect lost_moves(replica.journal) == lost_moves(simulation.replica(0).journal)
+  }
+}
+
+fn Simulation.listed(self, device: Size) -> Set<MoveId> {
+  Set.of(lost_moves(@replica(device).journal).map(lost => lost.id()))
+}
+
+test "whatever is lost, delayed or crashes, what a device has cleared never comes back to it" (
+  seed: Int,
+) {
+  var simulation = three_devices(seed, max_key_size: 3), rng = random.new(seed)
+  var cleared_by = List.filled(3, Set<MoveId>())
+  for _ in 0..200 {
+    device = rng.below(3)
+    is_running = simulation.devices[device].state is :running(_)
+    match rng.below(10) {
+      0..=1 => simulation.trigger(device, Event.all[rng.below(Event.all.size)])
+      2 if is_running => {
+        cleared_by[device].add_all(simulation.listed(device))
+        simulation.act(device, :clear_lost_moves)
+      }
+      3..=7 if is_running => {
+        action = any_action(edit rng, simulation.replica(device), card_names: 3)
+        simulation.act(device, action) catch _ { continue }
+      }
+      else => simulation.wait(rng.below(2000) * 1ms)
+    }
+
+    for clearer, cleared in cleared_by {
+      if simulation.devices[clearer].state is :running(_) {
+        expect not simulation.listed(clearer).has_any(cleared)
+      }
+    }
+  }
+
+  for device in 0..3 {
+    simulation.trigger(device, :restart)
+    simulation.trigger(device, :online)
+  }
+
+  simulation.sync()
+  for device in 0..3 {
+    expect not cleared_by.any(cleared => simulation.listed(device).has_any(cleared))
   }
 }
