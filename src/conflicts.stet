@@ -8,8 +8,6 @@ part proofs/conflicts
 // The winner is a move or a deletion of the same card, which was made without seeing this move.
 pub data LostMove { move: Move, stamp: Stamp, winner: Frozen<Change> }
 
-pub fn LostMove.id(self) -> MoveId { MoveId { card: @move.card, stamp: @stamp } }
-
 // What has been done to one card.
 type History { moves: List<Frozen<Change>> = [], deletions: List<Frozen<Change>> = [] }
 
@@ -27,7 +25,7 @@ pub fn lost_moves(journal: [Frozen<Change>]) -> List<LostMove> {
 
   claim is_in_report_order(result)
 
-  replaced = Set.of(journal.flat_map(change => change.replaces))
+  replaced = replaced_moves(journal)
   cleared = cleared_moves(journal)
   in_order = journal.sorted_by(change => change.stamp)
   proof sorted_stamps_ascend(journal, in_order)
@@ -59,7 +57,6 @@ pub fn lost_moves(journal: [Frozen<Change>]) -> List<LostMove> {
       }
 
       id = MoveId { card: move.card, stamp: change.stamp }
-      prove replaced.has(id) == is_replaced(journal, move.card, change.stamp)
       if replaced.has(id) or cleared.has(id) { continue }
       winner = by_card[move.card].winner_over(change.stamp) else {
         proof stands_without_winner(journal, by_card[move.card], move.card, change.stamp)
@@ -79,7 +76,22 @@ pub fn lost_moves(journal: [Frozen<Change>]) -> List<LostMove> {
   lost
 }
 
+pub fn lost_move_ids(journal: [Frozen<Change>]) -> List<MoveId> {
+  proved require is_in_sequence(journal)
+  claim are_open_losses(result, journal)
+
+  lost_moves(journal).map(lost => MoveId { card: lost.move.card, stamp: lost.stamp })
+}
+
+fn replaced_moves(journal: [Frozen<Change>]) -> Set<MoveId> {
+  claim every id: MoveId { result.has(id) == is_replaced(journal, id.card, id.stamp) }
+
+  Set.of(journal.flat_map(change => change.replaces))
+}
+
 fn cleared_moves(journal: [Frozen<Change>]) -> Set<MoveId> {
+  claim every id: MoveId { result.has(id) == is_cleared(journal, id.card, id.stamp) }
+
   var cleared = Set<MoveId>()
   for change in journal {
     if change.effect is :clear(ids) { cleared.extend(ids) }
@@ -169,6 +181,28 @@ pub proof fn same_changes_give_same_lost_moves(a: Replica, b: Replica) {
   )
 }
 
+// A clearing names just the moves that its screen listed, and then that screen lists none.
+pub proof fn a_clearing_empties_its_list(
+  before: Replica,
+  after: Replica,
+  clearing: Frozen<Change>,
+  ids: List<MoveId>,
+) {
+  require after.journal == before.journal + [clearing]
+  require clearing.effect == :clear(ids), are_open_losses(ids, before.journal)
+  claim every id: MoveId {
+    ids.has(id) == lists(lost_moves(before.journal), id.card, id.stamp)
+  }
+
+  claim lost_moves(after.journal).is_empty()
+}
+
+// A device that has a clearing lists none of its moves, whatever else it hears before or after.
+pub proof fn cleared_moves_stay_cleared(replica: Replica, clearing: Frozen<Change>, id: MoveId) {
+  require replica.journal.has(clearing), clearing.effect is :clear(ids) and ids.has(id)
+  claim not lists(lost_moves(replica.journal), id.card, id.stamp)
+}
+
 pub spec fn lists(report: [LostMove], card: Text, stamp: Stamp) -> Bool {
   any lost in report { lost.move.card == card and lost.stamp == stamp }
 }
@@ -188,6 +222,21 @@ pub spec fn is_in_report_order(report: [LostMove]) -> Bool {
 // A drag's keys ascend in the order of its cards.
 pub spec fn is_listed_before(a: LostMove, b: LostMove) -> Bool {
   a.stamp < b.stamp or (a.stamp == b.stamp and a.move.key < b.move.key)
+}
+
+// These are the moves that have lost and haven't been cleared, and no others.
+pub spec fn are_open_losses(ids: [MoveId], journal: [Frozen<Change>]) -> Bool {
+  (every id in ids {
+    is_open_loss(journal, id.card, id.stamp)
+      and any change in journal { change.stamp == id.stamp and moves(change, id.card) }
+  })
+    and every change in journal {
+      every move in moves_of(change) {
+        if is_open_loss(journal, move.card, change.stamp) {
+          ids.has(MoveId { card: move.card, stamp: change.stamp })
+        }
+      }
+    }
 }
 
 pub spec fn is_open_loss(journal: [Frozen<Change>], card: Text, stamp: Stamp) -> Bool {

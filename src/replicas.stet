@@ -7,7 +7,7 @@ import ./boards {
   Board, Move, MoveId, Stamp, equal_boards_look_alike, fallback, has_each_card_once, is_above,
   late_moves_keep_their_place,
 }
-import ./conflicts { lost_moves }
+import ./conflicts { are_open_losses, lost_move_ids }
 import ./drops { Spot, has_shown_labels, have_label, is_at_spot, key_for_drop, keys_for_drag }
 import ./selections { is_allowed, is_list_of, takes }
 import ./sort_keys { maker_of }
@@ -158,6 +158,15 @@ pub fn Replica.act(edit self, action: Action, now: Duration) {
       }
   }
 
+  // Any device can clear the lost moves. That takes just those on its screen, and leaves the board.
+  claim if action is :clear_lost_moves {
+    succeeds
+      and identical(@board, old @board)
+      and @journal.last() is some(change)
+      and change.effect is :clear(ids)
+      and are_open_losses(ids, old @journal)
+  }
+
   // The journal, which is what other devices get, gains one change.
   claim if succeeds {
     @journal.last() is some(change)
@@ -182,7 +191,7 @@ pub fn Replica.act(edit self, action: Action, now: Duration) {
     :drag(drag) => @make_moves(@moves_for(drag), now)
     :delete_card(name) => @make(:delete_card(name), now)
     :shorten => @make(:shorten(Frozen.of(@board.fresh_keys())), now)
-    :clear_lost_moves => @make(:clear(lost_moves(@journal).map(lost => lost.id())), now)
+    :clear_lost_moves => @make(:clear(lost_move_ids(@journal)), now)
   }
 }
 
@@ -379,6 +388,8 @@ pub fn Replica.receive(edit self, change: Frozen<Change>) -> ignorable Bool {
       and every device, count in change.seen {
         (old @version).get(device) is some(applied) and count <= applied
       })
+
+  claim if change.effect is :clear(_) { identical(@board, old @board) }
 
   is_next = change.stamp.number == @version[change.stamp.device]
   if not is_next or not includes(@version, change.seen) { return false }

@@ -1,5 +1,5 @@
 import ./boards { Board, MoveId }
-import ./conflicts { lost_moves }
+import ./conflicts { lost_move_ids, lost_moves }
 import ./helpers { add, any_action, any_drag, move, outline }
 import ./replicas { Change, Replica }
 
@@ -107,7 +107,7 @@ test "whatever is lost, delayed or crashes, every action reaches every device on
 }
 
 fn Simulation.listed(self, device: Size) -> Set<MoveId> {
-  Set.of(lost_moves(@replica(device).journal).map(lost => lost.id()))
+  Set.of(lost_move_ids(@replica(device).journal))
 }
 
 test "whatever is lost, delayed or crashes, what a device has cleared never comes back to it" (
