@@ -49,3 +49,10 @@ $(seq 10000 | sed "s/.*/    b&: ann's move to todo lost to bob's move to done/")
 END
 
 sed 's/ at [^ ]*//g' out | cmp expected -
+
+# One clearing takes all 10,000 losses, and the full report's cards and keys stay as they were.
+timeout 30 "$PROGRAM" run script --loss 50 > out
+{ sed '1d; /^  Lost moves:/,$d' out; echo '  Lost moves: none'; } > expected
+printf 'ann: clear lost moves\nann: restart\nsync\n' >> script
+timeout 30 "$PROGRAM" run script --loss 50 > out
+sed 1d out | cmp expected -
