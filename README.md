@@ -65,6 +65,8 @@ Names are single words. A word that starts with `#` begins a comment. Lines end 
 - **Merging** (src/boards.stet, src/replicas.stet). A move says how many shortenings its device had
   seen, and goes through all later ones. A change is applied only after all that its device had seen.
   src/agreement.stet says what board a journal has to make, and proves that devices agree.
+- **Clearing** (src/conflicts.stet). A clearing is a change that names the lost moves on its screen. A
+  loss that its device hadn't heard of is still listed, so for a clean slate, sync every device first.
 - **Gossip** (src/nodes.stet). A node saves its change and announces it once. Each second, it asks
   one peer for whatever it lacks.
 
@@ -78,10 +80,12 @@ cases, twice the size takes four times as long, or more:
 | Many devices | Each keeps a count for every other. | 30 s and 550 MB for 4,000 |
 | Many missed shortenings | A late key goes through each, and grows with each. | 13 s for 100 moves that missed 8,000 |
 | Many drops in one gap while offline | Keys grow, and each drop compares them all. | 1 s for 3,000 drops, 24 s for 10,000 |
+| Many clearings | Each goes through the whole journal, as a `show` does. | 0.3 s for 1,000 among 2,000 moves, 52 s for ten times both |
 
 A drag of 10,000 cards takes under 0.1 s, and one of a million takes about 3 s. But a drag's keys are
 often longer than the default `--max-key`, so a day with drags has many more shortenings. With 2,000
 cards, 5 devices and 10,000 steps, it takes 1 s without drags, and 10 s and 320 MB with `--drags 30`.
+A script in which a million moves lose and are cleared takes 15 s and 2.2 GB.
 
 ## What's proved
 The numbers are those of the rules in NOTES.md. The proofs are about calls that return, so they don't
@@ -121,9 +125,12 @@ rule out a panic or a loop that never ends.
   same lost moves, in whatever order the changes came. No change is applied twice. Each card that
   nobody deleted is where its move with the greatest stamp put it.
 - **No move vanishes (6).** Each move that a device has applied is on its board, was replaced by
-  someone whose screen showed it, or else is in its list of lost moves. That list has no other move,
-  and none twice. Each is listed against its card's next move, or its first deletion if there's none.
-  A drag counts as a move for each card, and those that lost are listed in the drag's order.
+  someone whose screen showed it, was cleared, or else is in its list of lost moves. That list has no
+  other move, and none twice. Each is listed against its card's next move, or its first deletion if
+  there's none. A drag counts as a move for each card, and those that lost are listed in its order.
+- **Clearing (6, 10, 11).** Any replica can clear. That takes just the moves that it lists, and leaves
+  its list empty. Neither making a clearing nor receiving one changes the board. A device whose journal
+  has a clearing lists none of its moves, whatever else it hears. It's saved as under Crashes.
 - **Crashes (6).** When a node takes an action, its whole journal is saved before it has anything to
   send. What's saved stays saved, and a restart gets that journal back.
 - **Catching up.** A replica applies another's change exactly when it's the next from that device, and
@@ -136,13 +143,16 @@ of the network, the simulation and the printed report.
 ## What's only tested
 Generated runs compare every screen with a plain model that has no keys. They have clocks that are
 right, stopped, jumping or skewed, device numbers of up to three digits, and fresh keys of one or two
-letters, with drags and without. Other runs add losses, delays and crashes. They and the examples check:
+letters, with drags, with clearings and without. Other runs add losses, delays and crashes. They and
+the examples check:
 - that devices catch up, and that equal counts of changes mean the same changes, even after crashes
 - that a node passes on the actions and changes that it's given, and restarts from its own disk
 - that the greater stamp is the later move by the clocks, and how ties are settled
 - that what a move lost to was made without seeing it
 - that two cards that one device dropped never have the same key on another's screen
 - that only someone who had seen a drag comes between its cards, on any screen of a whole run
+- that over a whole run with crashes, no move comes back to the device that cleared it
+- that a crashed device can't act, and that a clearing takes 1 ms
 - that `--drags` makes its share of drags, and which fault a refusal names
 - that no overgrown key is left, and that columns are shown from the oldest to the newest
 - reading scripts, and printing the report
