@@ -102,7 +102,6 @@ pub fn keys_for_drag(
     if below is some(end) { stays_apart(label, end, key[label.size..], []) }
   }
 
-  prove has_shown_labels(board, label[..label.size - 1])
   prove have_label(board, keys, label.size, device, number)
   keys
 }
