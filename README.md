@@ -88,57 +88,65 @@ cards, 5 devices and 10,000 steps, it takes 1 s without drags, and 10 s and 320 
 A script in which a million moves lose and are cleared takes 15 s and 2.2 GB.
 
 ## What's proved
-The numbers are those of the rules in NOTES.md. The proofs are about calls that return, so they don't
-rule out a panic or a loop that never ends.
+The proofs are about one device, or two that have heard of the changes named below. They stop short of
+the network, the simulation, reading scripts and the printed report. They don't rule out a panic or a
+loop that never ends.
 
-- **Each card once (1, 4).** A board's list of columns has each of its live cards exactly once, in key
-  order. A card whose column was deleted is in the fallback column. A card leaves the board only by
-  being deleted, and then never comes back.
+The numbers are those of the rules in NOTES.md. A *change* is the record of one action, and a device's
+*journal* has all the changes that it has applied.
+
+- **Each card once (1, 4).** A board shows each of its live cards exactly once, in key order. A card
+  whose column was deleted is in the fallback column. A card leaves the board only by being deleted,
+  and then never comes back.
 - **Shortening (2)** keeps the order of any two keys, even ones that the designated node never saw. It
-  adds or removes no card, and moves none to another column.
-- **Drops (7).** A card that's on the screen, or has a new name, can be dropped at any spot on it. The
-  card is then at that spot, whatever the clocks say. No other card moves, or has its key. The move
-  that goes in the journal has that key, and names the shortening that the key was made under.
+  adds or removes no card, and moves none to another column. The designated node can always do it, and
+  no other can. That it happens when it's due, and leaves no key overgrown, is only tested.
+- **Drops (7).** A card that's on the screen, or has a new name, can be dropped at any spot on it. It
+  lands there, whatever the clocks say, and no other card moves.
 - **Drags (7).** A drag is refused in just the cases that NOTES.md lists, and then changes nothing.
-  Otherwise it takes just the cards that its line names on that screen. They land at the spot in order,
-  with no card of any column among them, whatever the clocks say, and no other card moves. Beyond the
-  length of a key in their own column, their keys only take room for two more characters, the change's
-  number, the card's position, and the device's number twice.
-- **Together (8).** A drag's cards stay in order, as under Late moves. They share a label that no other
-  change has, and only a key with that label sorts between them. A drop or another drag only gets it
-  from a card on its own screen. A shortening that lists no key with the label gives just those keys a
-  new one, which never looks like another change's. Each of these steps is proved. That they add up to
-  rule 8 over a whole run is only tested.
-- **All or none (9).** A drag is one change. A device that shows one card where a drag put it has each
-  of the others there too, unless that one has a later move or was deleted.
-- **Late moves (3).** Every card's key has been through each shortening since the one that its move
-  names. Two cards that one screen shows are in the same order on any device that has applied all of
-  that screen's changes, unless one of the two has been moved again or deleted.
-- **Keys.** Two cards that different devices dropped never have the same key, however many digits the
-  devices' numbers have, and whichever shortenings each had seen. The key that's chosen for a drop is
-  only long if one in its own column is. Beyond that key's length, it may take a letter and the
-  device's number, and as much again each time that the board's cards double.
-- **Actions.** Any card or column on the screen can be deleted, except the fallback, and a column with
-  a new name can be added. The designated node can always shorten keys, and no other can. A change is
-  stamped with its device, and with that device's time unless a move that it replaces is later.
+  Otherwise it takes just the cards that were asked for. They land at the spot, side by side and in
+  order, whatever the clocks say, and no other card moves. That no card of another column has a key
+  among theirs is checked on every drag.
+- **Room between cards (7).** A dropped card never gets a key that its screen already has. Two cards
+  that different devices dropped never have the same key, whichever shortenings each had seen. That two
+  from one device never do on another's screen is only tested. A drop or a drag needs both of those to
+  land *right* after a card, since nothing fits between equal keys.
+- **Late moves (3).** A move is translated by every shortening that its device hadn't seen. Two cards
+  on my screen are in the same order on any device that has all of my screen's changes, unless one of
+  the two has been moved again or deleted.
+- **Together (8).** A drag's cards stay in order, as under Late moves. That only someone who had seen
+  the drag can come between them is only tested, but these steps towards it are proved:
+  - Their keys start with a label that no other change has, and only a key with that label sorts
+    between them.
+  - Another drop or drag only gets that label from a card on its own screen.
+  - A shortening that hasn't seen the label gives those keys a new one, which is still theirs alone.
+- **All or none (9).** A device that shows one card where a drag put it has each of the others there
+  too, unless that one has a later move or was deleted.
+- **Other actions.** Any card or column on the screen can be deleted, except the fallback, and a column
+  with a new name can be added.
 - **Agreement (5).** Two devices that have applied the same changes show the same board and list the
-  same lost moves, in whatever order the changes came. No change is applied twice. Each card that
-  nobody deleted is where its move with the greatest stamp put it.
+  same lost moves, in whatever order the changes came. No change is applied twice.
+- **Which move wins.** Each change is stamped with its device and that device's time, or the time of a
+  move that it replaces if that's later. A card that nobody deleted is where its move with the greatest
+  stamp put it. That this means the latest by the clocks, and how ties are settled, is only tested.
 - **No move vanishes (6).** Each move that a device has applied is on its board, was replaced by
   someone whose screen showed it, was cleared, or else is in its list of lost moves. That list has no
   other move, and none twice. Each is listed against its card's next move, or its first deletion if
   there's none. A drag counts as a move for each card, and those that lost are listed in its order.
-- **Clearing (6, 10, 11).** Any replica can clear. That takes just the moves that it lists, and leaves
-  its list empty. Neither making a clearing nor receiving one changes the board. A device whose journal
-  has a clearing lists none of its moves, whatever else it hears. It's saved as under Crashes.
-- **Crashes (6).** When a node takes an action, its whole journal is saved before it has anything to
-  send. What's saved stays saved, and a restart gets that journal back.
-- **Catching up.** A replica applies another's change exactly when it's the next from that device, and
-  its own counts of changes cover that device's. Given a peer's counts, it finds just the changes that
-  go beyond them.
-
-The proofs are about one device, or two whose journals have the changes named above. They stop short
-of the network, the simulation and the printed report.
+- **Clearing (6, 10, 11).** A running device can always clear. That takes just the moves that its own
+  screen lists, and leaves its list empty. Neither making a clearing nor receiving one changes the
+  board. While a device has a clearing, it lists none of those moves, whatever else it hears. Its own
+  clearings survive a crash, but one that it has just heard of may be lost until it hears again.
+- **Crashes (6, 11).** When a device takes an action, it saves its whole journal before it has anything
+  to send. What's saved stays saved, and a restart gets that journal back.
+- **Exchanging changes.** Each device counts the changes that it has from every device. It applies a
+  new one exactly when, by those counts, it has all that the change's maker had. Given a peer's counts,
+  it finds just the changes that go beyond them. That devices do catch up is only tested.
+- **Key lengths.** When a key is chosen, it's only long if one in its own column is. It can grow
+  afterwards, with each shortening that hadn't seen it. When chosen, it's longer than the column's
+  longest by at most:
+  - for a drop, a letter and the device's number, and as much again each time the board's cards double
+  - for a drag, two characters, the change's number, the card's position and the device's number twice
 
 ## What's only tested
 Generated runs compare every screen with a plain model that has no keys. They have clocks that are
@@ -146,7 +154,7 @@ right, stopped, jumping or skewed, device numbers of up to three digits, and fre
 letters, with drags, with clearings and without. Other runs add losses, delays and crashes. They and
 the examples check:
 - that devices catch up, and that equal counts of changes mean the same changes, even after crashes
-- that a node passes on the actions and changes that it's given, and restarts from its own disk
+- that a device passes on the actions and changes that it's given, and restarts from its own disk
 - that the greater stamp is the later move by the clocks, and how ties are settled
 - that what a move lost to was made without seeing it
 - that two cards that one device dropped never have the same key on another's screen
@@ -159,4 +167,4 @@ the examples check:
 
 Checked at run time: that every key is well formed, that a move never comes before the shortening
 that it names, that a saved journal replays, and on every drag, that no card on the screen already has
-its label. The claim that no card of another column is among a drag's rests on that check.
+its label.
