@@ -1,6 +1,8 @@
-import ./helpers { add, move }
+import random
+import ./actions { Action }
+import ./helpers { add, any_action, any_drag, move }
 import ./network { Conditions }
-import ./simulation { Settings }
+import ./simulation { Event, Settings }
 
 fn perfect_network() -> Simulation {
   conditions = Conditions { loss: 0, max_delay: 0s }
@@ -75,4 +77,62 @@ test "a brief report lists devices together even if their keys differ" {
       Crashed
 
     """
+}
+
+// Returns the lines that a report has under this device's name.
+fn lines_for(device: Device, text: Str) -> List<Str> {
+  for listing in text.split_text("\n\n") {
+    lines = listing.lines()
+    if lines[0].contains(device.name) { return copy lines[1..] }
+  }
+
+  panic("a report lists every device")
+}
+
+// A lost move's card is on the board above it, or else its line names the card's first deletion.
+fn expect_gone_cards_explained(simulation: Simulation, detail: Detail) {
+  text = report(simulation, detail)
+  for device in simulation.devices {
+    node = device.node() else continue
+    lines = lines_for(device, text)
+    heading = lines.find_where(line => line.contains("Lost moves:")) else panic("it's always there")
+    for line in lines[heading + 1..] {
+      card = line.trim().cut(':').0
+      is_shown = lines[..heading].any(row => row.words().has(card))
+      expect line.count("delet") == if is_shown { 0 } else { 1 }
+
+      deletions = node.replica.journal.filter(change => change.effect == :delete_card(card))
+      first = deletions.map(change => change.stamp).min() else continue
+      who = simulation.devices[first.device].name
+      expect line.ends_with(" lost to {who}'s deletion at {first.time}")
+        or line.ends_with(" (card deleted by {who} at {first.time})")
+    }
+  }
+}
+
+test "no screen sends anyone to look for a card that's gone, or calls a live one deleted" (
+  seed: Int,
+) {
+  conditions = Conditions { loss: 40, max_delay: 3s }
+  var rng = random.new(seed)
+  var simulation =
+    Simulation(["office", "ann", "bob"], Settings { seed, conditions, max_key_size: 3 })
+  for _ in 0..120 {
+    device = rng.below(3)
+    if rng.chance(0.1) {
+      simulation.trigger(device, Event.all[rng.below(Event.all.size)])
+    }
+
+    node = simulation.devices[device].node() else continue
+    action: Action = match rng.below(40) {
+      0 => :clear_lost_moves
+      1..=4 => :delete_card("card{rng.below(9)}")
+      5..=16 => any_drag(edit rng, node.replica)
+      else => any_action(edit rng, node.replica)
+    }
+
+    simulation.act(device, action) catch _ { continue }
+    simulation.wait(rng.below(500) * 1ms)
+    for detail in Detail.all { expect_gone_cards_explained(simulation, detail) }
+  }
 }
