@@ -21,8 +21,10 @@
 9. A device has all of a drag or none, whatever is lost or crashes.
 10. Clearing the lost moves changes no card, column or key.
 11. A move that I've cleared is never listed on my screen again, even if my device crashes.
+12. If my screen has heard that a card was deleted, each of its lost moves there names the card's first
+    deletion. No other card's line names one.
 
-Rules 1 to 7 hold for each card of a drag.
+Rules 1 to 7 and 12 hold for each card of a drag.
 
 ## Other rules
 - Of two competing moves, the one that was made later by its device's clock wins, and not the one that

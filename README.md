@@ -25,6 +25,9 @@ The first of those runs ends with this. Devices that show exactly the same are l
       Lost moves:
         test: ann's move to done at 4.002s lost to bob's move to todo at 4.003s
 
+If a move lost to another move, and the screen has heard that its card was deleted, the line ends with
+the card's first deletion, as in `(card deleted by ann at 5s)`, even one from before both moves.
+
 With `--brief`, either command shows just the order. The heading is `== Boards ==`, and each column
 gets one line, such as `todo: test design docs ship`, in place of the table and its key lengths.
 
@@ -133,6 +136,9 @@ The numbers are those of the rules in NOTES.md. A *change* is the record of one 
   someone whose screen showed it, was cleared, or else is in its list of lost moves. That list has no
   other move, and none twice. Each is listed against its card's next move, or its first deletion if
   there's none. A drag counts as a move for each card, and those that lost are listed in its order.
+- **Deleted cards (12).** Each move in that list comes with its card's first deletion in the journal, if
+  there is one. So it has a deletion just when its card isn't on the board. That the printed line names
+  that deletion, and that the first by the stamps is the first by the clocks, is only tested.
 - **Clearing (6, 10, 11).** A running device can always clear. That takes just the moves that its own
   screen lists, and leaves its list empty. Neither making a clearing nor receiving one changes the
   board. While a device has a clearing, it lists none of those moves, whatever else it hears. Its own

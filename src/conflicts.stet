@@ -6,7 +6,12 @@ import ./replicas { Change, Replica, has_heard_all, has_move, is_in_sequence, st
 part proofs/conflicts
 
 // The winner is a move or a deletion of the same card, which was made without seeing this move.
-pub data LostMove { move: Move, stamp: Stamp, winner: Frozen<Change> }
+pub data LostMove {
+  move: Move,
+  stamp: Stamp,
+  winner: Frozen<Change>,
+  deletion: Frozen<Change>?,  // the card's first, whatever the move lost to
+}
 
 // What has been done to one card.
 type History { moves: List<Frozen<Change>> = [], deletions: List<Frozen<Change>> = [] }
@@ -20,7 +25,7 @@ pub fn lost_moves(journal: [Frozen<Change>]) -> List<LostMove> {
   // Every move that lost is listed, unless it has been cleared.
   claim every change in journal { lists_losses_of(result, change, journal) }
 
-  // No other is, and each is listed against what it lost to.
+  // No other is, and each is listed with what it lost to and its card's first deletion.
   claim every lost in result { is_true_report(journal, lost) }
 
   claim is_in_report_order(result)
@@ -58,18 +63,15 @@ pub fn lost_moves(journal: [Frozen<Change>]) -> List<LostMove> {
 
       id = MoveId { card: move.card, stamp: change.stamp }
       if replaced.has(id) or cleared.has(id) { continue }
-      winner = by_card[move.card].winner_over(change.stamp) else {
-        proof stands_without_winner(journal, by_card[move.card], move.card, change.stamp)
+      history = by_card[move.card]
+      winner = history.winner_over(change.stamp) else {
+        proof stands_without_winner(journal, history, move.card, change.stamp)
         continue
       }
 
-      proof winner_is_true(journal, by_card[move.card], LostMove {
-        move,
-        stamp: change.stamp,
-        winner,
-      })
-
-      lost.push(LostMove { move, stamp: change.stamp, winner })
+      loss = LostMove { move, stamp: change.stamp, winner, deletion: history.deletions.first() }
+      proof winner_is_true(journal, history, loss)
+      lost.push(loss)
     }
   }
 
@@ -164,6 +166,14 @@ pub proof fn no_move_vanishes(replica: Replica, change: Frozen<Change>, move: Mo
     == (not stands and not was_replaced and not was_cleared)
 
   stamps_differ(replica.journal)
+}
+
+// Nobody is sent to look for a card that's gone. A lost move comes with a deletion just when its
+// card isn't on the board.
+pub proof fn gone_cards_are_explained(replica: Replica) {
+  claim every lost in lost_moves(replica.journal) {
+    (lost.deletion is none) == replica.board.cards.has(lost.move.card)
+  }
 }
 
 // Devices that have heard of the same changes list the same lost moves, in whatever order they
@@ -265,6 +275,15 @@ pub spec fn is_true_report(journal: [Frozen<Change>], lost: LostMove) -> Bool {
     and not is_cleared(journal, lost.move.card, lost.stamp)
     and journal.has(lost.winner)
     and is_winner(journal, lost)
+    and has_first_deletion(journal, lost)
+}
+
+spec fn has_first_deletion(journal: [Frozen<Change>], lost: LostMove) -> Bool {
+  card = lost.move.card
+  first = lost.deletion else return not any change in journal { deletes(change, card) }
+  journal.has(first) and deletes(first, card) and every other in journal {
+    if deletes(other, card) { first.stamp <= other.stamp }
+  }
 }
 
 // The winner is the card's next move, or if there's none, its first deletion.

@@ -251,18 +251,21 @@ fn Model.check_lost_moves(edit self, replica: Replica, known: [Deed]) {
     cleared.add_all(losers(known.filter(deed => deed.is_in(clearing.knew))))
   }
 
-  var expected = List<(Text, Text, Reported, Reported)>()
+  var expected = List<(Text, Text, Reported, Reported, Reported?)>()
   for at, deed in known {
     drop = deed.drop() else continue
     if not lost_ids.has(deed.id) or cleared.has(deed.id) { continue }
+    deletion = known.first_where(other => other.action == :delete_card(drop.card))
     winner = known[at + 1..].first_where(later => later.drop()?.card == drop.card)
-      else known.first_where(other => other.action == :delete_card(drop.card))
+      else deletion
       else panic("a drop stands unless there's a later one or a deletion")
 
     // Nobody is said to have beaten a move that they had heard of.
     expect not deed.is_in(winner.knew)
 
-    expected.push((drop.card, drop.column, deed.reported(), winner.reported()))
+    expected.push(
+      (drop.card, drop.column, deed.reported(), winner.reported(), deletion?.reported())
+    )
     @ever_listed.add(deed.id)
   }
 
@@ -270,7 +273,8 @@ fn Model.check_lost_moves(edit self, replica: Replica, known: [Deed]) {
   expect @ever_listed.has_all(lost_ids)
 
   expect lost_moves(replica.journal).map(lost => {
-    (lost.move.card, lost.move.column, reported(lost.stamp), reported(lost.winner.stamp))
+    deletion = lost.deletion.map(change => reported(change.stamp))
+    (lost.move.card, lost.move.column, reported(lost.stamp), reported(lost.winner.stamp), deletion)
   }) == expected
 }
 

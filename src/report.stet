@@ -91,6 +91,12 @@ fn describe_loss(lost: LostMove, devices: [Device]) -> Text {
     "deletion"
   }
 
+  ending: Text = if lost.winner.effect is :moves(_) and lost.deletion is some(deletion) {
+    " (card deleted by {devices[deletion.stamp.device].name} at {deletion.stamp.time})"
+  } else {
+    ""
+  }
+
   "{lost.move.card}: {devices[loser.device].name}'s move to {lost.move.column} at {loser.time} "
-    + "lost to {devices[winner.device].name}'s {rival} at {winner.time}"
+    + "lost to {devices[winner.device].name}'s {rival} at {winner.time}{ending}"
 }
