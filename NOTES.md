@@ -71,6 +71,8 @@ Rules 1 to 7 and 12 hold for each card of a drag.
 - Restarting a device that's running counts as a crash.
 - A packet needs both of its ends to be online when it leaves and when it arrives. The count of lost
   packets has only those that `--loss` drops.
+- While nothing changes, a wait takes about as long on a large board as on a small one, also if devices
+  are offline or have crashed.
 - An action takes 1 ms, and `sync` runs at least to the next whole second.
 - A script stops at an action that its device's screen doesn't allow, or on a crashed device.
 - The message for an unknown action lists every action. An action that starts with `clear` and can't be

@@ -103,7 +103,9 @@ The numbers are those of the rules in NOTES.md. A *change* is the record of one 
   and then never comes back.
 - **Shortening (2)** keeps the order of any two keys, even ones that the designated node never saw. It
   adds or removes no card, and moves none to another column. The designated node can always do it, and
-  no other can. That it happens when it's due, and leaves no key overgrown, is only tested.
+  no other can. At each of its looks, it shortens keys just when one is overgrown, though it skips the
+  search if nothing has changed. Which keys count as overgrown, that it looks each second, and that it
+  leaves none overgrown, is only tested.
 - **Drops (7).** A card that's on the screen, or has a new name, can be dropped at any spot on it. It
   lands there, whatever the clocks say, and no other card moves.
 - **Drags (7).** A drag is refused in just the cases that NOTES.md lists, and then changes nothing.
@@ -169,6 +171,7 @@ the examples check:
 - that a crashed device can't act, and that a clearing takes 1 ms
 - that `--drags` makes its share of drags, and which fault a refusal names
 - that no overgrown key is left, and that columns are shown from the oldest to the newest
+- that a quiet wait takes about as long with 10,000 cards as with one, by timing the built program
 - reading scripts, and printing the report
 
 Checked at run time: that every key is well formed, that a move never comes before the shortening

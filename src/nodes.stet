@@ -37,6 +37,9 @@ pub type Node {
   pub readonly replica: Replica,
   pub readonly disk: Disk,
   last_asked: Size,
+  // The journal's size when a tick last found no overgrown key. Until that changes, ticks don't
+  // look again, so a quiet second costs the same on any board.
+  keys_checked_at: Size? = none,
 }
   claim saved_journal(@disk).is_prefix_of(@replica.journal)
   // What has been saved stays saved, even when a checkpoint takes its place.
@@ -44,6 +47,12 @@ pub type Node {
   // A crash can only lose what was heard from others, which they can send again.
   claim every method except [receive] {
     saved_journal(@disk) == @replica.journal or @replica.journal == old @replica.journal
+  }
+  // A tick that doesn't look at the keys misses no overgrown one.
+  claim if @keys_checked_at is some(size) {
+    size < @replica.journal.size
+      or (size == @replica.journal.size
+        and not has_overgrown_key(@replica.board, @config.max_key_size))
   }
 
 // Starts a node from what it had saved.
@@ -92,10 +101,25 @@ pub fn Node.receive(edit self, packet: Packet) -> List<Packet> {
 }
 
 pub fn Node.tick(edit self, now: Duration) -> List<Packet> {
+  // The designated node shortens keys just when one is overgrown, and no other does.
+  spec is_due = old @config.device == designated
+    and has_overgrown_key(old @replica.board, old @config.max_key_size)
+  claim if is_due {
+    @replica.journal.size == old @replica.journal.size + 1
+      and @replica.journal.last() is some(change)
+      and change.effect is :shorten(_)
+  } else {
+    identical(@replica, old @replica)
+  }
+
   @save()
   var packets = List<Packet>()
-  if @wants_to_shorten() {
-    packets = @act(:shorten, now) catch _ { panic("the designated node may always shorten") }
+  if @config.device == designated and @keys_checked_at != @replica.journal.size {
+    if has_overgrown_key(@replica.board, @config.max_key_size) {
+      packets = @act(:shorten, now) catch _ { panic("the designated node may always shorten") }
+    } else {
+      @keys_checked_at = @replica.journal.size
+    }
   }
 
   if @config.device_count > 1 {
@@ -104,10 +128,6 @@ pub fn Node.tick(edit self, now: Duration) -> List<Packet> {
   }
 
   packets
-}
-
-fn Node.wants_to_shorten(self) -> Bool {
-  @config.device == designated and has_overgrown_key(@replica.board, @config.max_key_size)
 }
 
 // A key that's no longer than a fresh one isn't overgrown, or shortening would never end.
