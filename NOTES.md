@@ -59,7 +59,7 @@ Rules 1 to 7 and 12 hold for each card of a drag.
   one of the dragged cards, a range whose ends are in different columns or whose first is below its
   last, or a column from which no card on the screen has fallen.
 - On a new board, a drag of 1,000 cards gives keys of at most 20 characters before any shortening. A
-  drag of 10,000 takes a second or so.
+  drag of 10,000 takes a second or so, unless it has missed shortenings, which cost time for each card.
 - `--drags` applies to a day's steps, and not to the cards that it starts with. A list that it makes up
   has up to a dozen cards.
 - Columns are shown from the oldest to the newest, and then the fallback. They can't be reordered.

@@ -81,14 +81,21 @@ cases, twice the size takes four times as long, or more:
 |-|-|-|
 | A long day | Journals are kept for good, and each crash, restart and shortening copies one. | 1 s for 50,000 steps, 14 s for 200,000 |
 | Many devices | Each keeps a count for every other. | 30 s and 550 MB for 4,000 |
+| Many cards, added one by one | Each drop goes through the whole board. | 4 s for `random --cards 15000 --steps 0`, 21 s for 30,000 |
+| Drags on a large board | They cause many shortenings, and each lists every card and is kept. | 100 s and 2.6 GB for `random --cards 10000 --devices 5 --steps 20000 --drags 30` |
 | Many missed shortenings | A late key goes through each, and grows with each. | 13 s for 100 moves that missed 8,000 |
+| An offline drag that missed shortenings | It pays for them once for each card. | 0.2 s for 10,000 cards that missed 100, 44 s if they missed 2,000 |
 | Many drops in one gap while offline | Keys grow, and each drop compares them all. | 1 s for 3,000 drops, 24 s for 10,000 |
 | Many clearings | Each goes through the whole journal, as a `show` does. | 0.3 s for 1,000 among 2,000 moves, 52 s for ten times both |
 
-A drag of 10,000 cards takes under 0.1 s, and one of a million takes about 3 s. But a drag's keys are
-often longer than the default `--max-key`, so a day with drags has many more shortenings. With 2,000
-cards, 5 devices and 10,000 steps, it takes 1 s without drags, and 10 s and 320 MB with `--drags 30`.
-A script in which a million moves lose and are cleared takes 15 s and 2.2 GB.
+If it misses no shortening, a drag of 10,000 cards takes under 0.1 s, and one of a million takes about
+3 s. But a drag's keys are often longer than the default `--max-key`, so a day with drags has many more
+shortenings. With 2,000 cards, 5 devices and 10,000 steps, it takes 1 s without drags, and 10 s and
+320 MB with `--drags 30`. A script in which a million moves lose and are cleared takes 15 s and 2.2 GB.
+
+A wait costs something for each second of it, since each running device asks a peer for changes every
+second. While nothing changes, the board's size doesn't matter. With 3 devices, `wait 30d` takes 0.6 s
+and `wait 365d` about 6 s, for one card or 10,000. With 30 devices, `wait 30d` takes 8 s.
 
 ## What's proved
 The proofs are about one device, or two that have heard of the changes named below. They stop short of
