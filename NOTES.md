@@ -1,11 +1,5 @@
 # Notes
 
-## Open questions
-- **Should a clearing also take earlier losses that its own screen didn't list?** It doesn't, though
-  it's meant to draw a line under the whole team's day so far. A device can't tell whether a loss that
-  it hasn't heard of was ever listed anywhere, so a move made offline could vanish unreported, against
-  rule 6. Such losses are still listed afterwards. For a clean slate, sync every device and then clear.
-
 ## Rules that must always hold
 1. Every live card is on my board exactly once, in one column.
 2. Shortening keys never changes the order of my cards.
@@ -28,7 +22,7 @@ Rules 1 to 7 and 12 hold for each card of a drag.
 
 ## Other rules
 - Of two competing moves, the one that was made later by its device's clock wins, and not the one that
-  arrives later.
+  arrives later. They compete even if both are to the same column.
 - Deleting a card beats a move of it, even a later one. The move is reported as lost.
 - A card or a column is its name. So a deleted name can't be used again, and two devices that add the
   same name have added one card.
@@ -40,7 +34,8 @@ Rules 1 to 7 and 12 hold for each card of a drag.
   it after all.
 - A clearing takes just the moves that its screen lists, card by card for a drag. A move that still
   stood there is listed if it loses later. A cleared move stays cleared, even if a late change gives it
-  another winner. Clearings that are made at once add up.
+  another winner. Clearings that are made at once add up. A teammate may clear my loss before I've
+  heard of it.
 - A move always beats the one that its device was showing, even if its clock is behind. It then
   takes that move's time. Of two moves with one time, the one at the end of the longer chain of such
   moves wins, and only if those are equal, the device that's listed later.

@@ -1,5 +1,8 @@
 # Reviews
 
+The owner has since decided all eleven points below. The report's silence in 3 and the slow wait in 5
+are fixed, README.md lists the costs in 7 and 8, and the rest stay as they are.
+
 ## 2027-01-07, at 687f7d3: no bug found
 
 ### Tried, on the built program
