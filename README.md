@@ -69,7 +69,9 @@ Names are single words. A word that starts with `#` begins a comment. Lines end 
   seen, and goes through all later ones. A change is applied only after all that its device had seen.
   src/agreement.stet says what board a journal has to make, and proves that devices agree.
 - **Clearing** (src/conflicts.stet). A clearing is a change that names the lost moves on its screen. A
-  loss that its device hadn't heard of is still listed, so for a clean slate, sync every device first.
+  loss that its device hadn't heard of is still listed, and so is a move that loses later. So for a
+  clean slate, sync every device first. A cleared move stays cleared even if it gets another winner,
+  clearings that are made at once add up, and a teammate may clear your loss before you hear of it.
 - **Gossip** (src/nodes.stet). A node saves its change and announces it once. Each second, it asks
   one peer for whatever it lacks.
 
@@ -94,8 +96,9 @@ shortenings. With 2,000 cards, 5 devices and 10,000 steps, it takes 1 s without 
 320 MB with `--drags 30`. A script in which a million moves lose and are cleared takes 15 s and 2.2 GB.
 
 A wait costs something for each second of it, since each running device asks a peer for changes every
-second. While nothing changes, the board's size doesn't matter. With 3 devices, `wait 30d` takes 0.6 s
-and `wait 365d` about 6 s, for one card or 10,000. With 30 devices, `wait 30d` takes 8 s.
+second. While nothing changes, the board's size doesn't matter, even if devices are offline or have
+crashed. With 3 devices, `wait 30d` takes 0.6 s and `wait 365d` about 6 s, for one card or 10,000. With
+30 devices, `wait 30d` takes 8 s.
 
 ## What's proved
 The proofs are about one device, or two that have heard of the changes named below. They stop short of
