@@ -2,6 +2,11 @@
 // proofs, and none of it runs.
 part of replicas
 
+import ./boards { equal_boards_look_alike, is_above, late_moves_keep_their_place }
+import ./journals {
+  has_heard_all, has_move, same_shortenings, shortenings_form_one_chain, stamps_differ,
+}
+
 // Devices that have heard of the same changes show the same board, in whatever order they heard.
 pub proof fn same_changes_give_same_board(a: Replica, b: Replica) {
   require has_heard_all(a.journal, b.journal), has_heard_all(b.journal, a.journal)
@@ -32,7 +37,7 @@ pub proof fn order_is_kept_elsewhere(mine: Replica, theirs: Replica, a: Text, b:
   claim is_above(theirs.board.cards, a, b) == is_above(mine.board.cards, a, b)
 
   stamps_differ(theirs.journal)
-  shortenings_form_one_chain(mine, theirs)
+  shortenings_form_one_chain(mine.journal, mine.version, theirs.journal, theirs.version)
   epoch = mine.board.translations.size
   late_moves_keep_their_place(theirs.board, a, b, epoch)
   late_moves_keep_their_place(theirs.board, b, a, epoch)
@@ -68,33 +73,6 @@ spec fn has_had(board: Board, move: Move, stamp: Stamp) -> Bool {
 
 spec fn stands_on_both(mine: Board, theirs: Board, name: Text) -> Bool {
   mine.cards.get(name) is some(card) and theirs.cards.get(name)?.stamp == card.stamp
-}
-
-pub spec fn has_heard_all(journal: [Frozen<Change>], changes: [Frozen<Change>]) -> Bool {
-  every change in changes { journal.has(change) }
-}
-
-pub spec fn is_in_sequence(journal: [Frozen<Change>]) -> Bool {
-  every j in 0..journal.size {
-    every i in 0..j {
-      if journal[i].stamp.device == journal[j].stamp.device {
-        journal[i].stamp.number < journal[j].stamp.number
-      }
-    }
-  }
-}
-
-// The journal has each device's changes from its first on, with no gaps, and the version counts
-// them.
-spec fn is_counted_by(journal: [Frozen<Change>], version: Version) -> Bool {
-  every device, count in version {
-    made_by(journal, device).size == count
-      and every number, change in made_by(journal, device) { change.stamp.number == number }
-  }
-}
-
-spec fn made_by(journal: [Frozen<Change>], device: Int) -> [Frozen<Change>] {
-  journal.filter(change => change.stamp.device == device)
 }
 
 spec fn has_deletions_of(board: Board, journal: [Frozen<Change>]) -> Bool {
@@ -135,10 +113,4 @@ spec fn has_earliest_columns_of(board: Board, journal: [Frozen<Change>]) -> Bool
         board.columns.get(name) is some(stamp) and stamp <= change.stamp
       }
     }
-}
-
-spec fn shortenings(journal: [Frozen<Change>]) -> [Frozen<Translation>] {
-  last = journal.last() else return []
-  earlier = shortenings(journal[..journal.size - 1])
-  if last.effect is :shorten(translation) { earlier + [translation] } else { earlier }
 }

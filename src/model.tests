@@ -6,7 +6,8 @@ import ./boards { Column, Stamp }
 import ./conflicts { lost_moves }
 import ./drops { Spot }
 import ./helpers { add, any_action, any_drag, catch_up, drag, move }
-import ./replicas { Replica, Version }
+import ./journals { Version }
+import ./replicas { Replica }
 
 // An action that a device took. Its id is its place in the model's list. A drag is a drop for each
 // of its cards, all with one number and time.

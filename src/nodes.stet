@@ -4,7 +4,8 @@
 // makes up for every lost message, so there are no acknowledgements or retries.
 import ./actions { Action, designated }
 import ./boards { Board }
-import ./replicas { Change, Replica, Version }
+import ./journals { Change, Version }
+import ./replicas { Replica }
 import ./translation { fresh_key_size }
 
 // How often `tick` is to be called.

@@ -3,60 +3,17 @@
 // A change is only applied after all those that its device had seen. So a move never gets here
 // before its column, or before the translations that its key was made under.
 import ./actions { Action, Drag, Drop, designated }
-import ./boards {
-  Board, Move, MoveId, Stamp, equal_boards_look_alike, fallback, has_each_card_once, is_above,
-  late_moves_keep_their_place,
-}
+import ./boards { Board, Move, MoveId, Stamp, fallback }
 import ./conflicts { are_open_losses, lost_move_ids }
 import ./drops { Spot, has_shown_labels, have_label, is_at_spot, key_for_drop, keys_for_drag }
+import ./journals {
+  Change, Effect, Version, can_make, counted_by_device, is_counted_by, is_in_sequence, is_one_run,
+  lacks, shortenings,
+}
 import ./selections { is_allowed, is_list_of, takes }
 import ./sort_keys { maker_of }
-import ./translation { Translation }
 
-part agreement, proofs/replicas
-
-// For each device, how many of its changes have been applied.
-pub type Version = List<Size>
-
-pub type Effect =
-  | add_column(Text)
-  | delete_column(Text)
-  | moves(List<Move>)  // of the cards that were dropped together, from the top down
-  | delete_card(Text)
-  | shorten(Frozen<Translation>)
-  // The lost moves that its screen listed. A time or a version in their place would also cover
-  // moves that nobody has yet seen lose, and those would vanish unreported.
-  | clear(List<MoveId>)
-
-pub type Change {
-  pub readonly stamp: Stamp,
-  pub readonly seen: Version,           // what its device had applied before it
-  pub readonly replaces: List<MoveId>,  // what had put its cards where that device showed them
-  pub readonly effect: Effect,
-  // Copying a journal touches each change. Without this, a day of 50,000 steps takes 15% longer.
-  padding: (Int, Int) = (0, 0),
-}
-  claim can_make(@stamp.device, @effect)
-
-spec fn can_make(device: Size, effect: Effect) -> Bool {
-  (if effect is :shorten(_) { device == designated })
-    and if effect is :moves(moves) {
-      is_one_run(moves) and every move in moves { maker_of(move.key) == device }
-    }
-}
-
-// The moves put different cards in one column, each below the one before it.
-pub spec fn is_one_run(moves: [Move]) -> Bool {
-  moves.size > 0 and has_each_card_once(moves) and every j in 0..moves.size {
-    every i in 0..j {
-      moves[i].column == moves[j].column and moves[i].key < moves[j].key
-    }
-  }
-}
-
-pub spec fn has_move(change: Change, move: Move) -> Bool {
-  change.effect is :moves(moves) and moves.has(move)
-}
+part agreement, loss_guarantees
 
 pub type Replica {
   pub readonly device: Size,
@@ -65,9 +22,6 @@ pub type Replica {
   pub readonly journal: List<Frozen<Change>> = [],  // in the order that they were applied
 }
   // Each device's changes are applied once, and in the order that it made them.
-  claim every change in @journal {
-    change.stamp.device < @version.size and change.stamp.number < @version[change.stamp.device]
-  }
   claim is_in_sequence(@journal) and is_counted_by(@journal, @version)
   // The board is what these changes make, by rules that don't ask which of them arrived first.
   claim has_deletions_of(@board, @journal)
@@ -298,7 +252,7 @@ fn Replica.make(edit self, take effect: Effect, now: Duration) {
 
   replaces = @shown_moves(effect)
   stamp = @next_stamp(now, replaces)
-  @apply(Frozen.of(Change { stamp, seen: @version, replaces, effect }))
+  @apply(Frozen.of(Change(stamp, @version, replaces, effect)))
 }
 
 fn Replica.make_moves(edit self, take moves: List<Move>, now: Duration) {
@@ -441,8 +395,4 @@ pub fn Replica.changes_since(self, version: Version) -> List<Frozen<Change>> {
 
   found.reverse()
   found
-}
-
-spec fn lacks(version: Version, change: Change) -> Bool {
-  version.get(change.stamp.device) is some(count) and change.stamp.number >= count
 }

@@ -1,7 +1,8 @@
 import ./boards { Board, MoveId }
 import ./conflicts { lost_move_ids, lost_moves }
 import ./helpers { add, any_action, any_drag, move, outline }
-import ./replicas { Change, Replica }
+import ./journals { Change }
+import ./replicas { Replica }
 
 fn three_devices(seed: Int, max_key_size: Size = 12) -> Simulation {
   conditions = Conditions { loss: 40, max_delay: 3s }

@@ -94,7 +94,7 @@ proof fn sorted_stamps_ascend(journal: [Frozen<Change>], in_order: [Frozen<Chang
   claim has_heard_all(journal, in_order) and has_heard_all(in_order, journal)
 }
 
-proof fn lists_all_of(a: [Frozen<Change>], b: [Frozen<Change>]) {
+pub proof fn lists_all_of(a: [Frozen<Change>], b: [Frozen<Change>]) {
   require is_in_sequence(a), is_in_sequence(b), has_heard_all(a, b), has_heard_all(b, a)
   claim every lost in lost_moves(b) { lost_moves(a).has(lost) }
 

@@ -1,4 +1,4 @@
-part of replicas
+part of journals
 
 pub proof fn stamps_differ(journal: [Frozen<Change>]) {
   require is_in_sequence(journal)
@@ -9,7 +9,7 @@ pub proof fn stamps_differ(journal: [Frozen<Change>]) {
   }
 }
 
-proof fn same_shortenings(a: [Frozen<Change>], b: [Frozen<Change>]) {
+pub proof fn same_shortenings(a: [Frozen<Change>], b: [Frozen<Change>]) {
   require is_in_sequence(a), is_in_sequence(b), has_heard_all(a, b), has_heard_all(b, a)
   claim shortenings(a) == shortenings(b)
 
@@ -28,13 +28,19 @@ proof fn shortenings_ascend(journal: [Frozen<Change>]) {
   claim shortenings(only) == shortenings(journal)
 }
 
-proof fn shortenings_form_one_chain(mine: Replica, theirs: Replica) {
-  require has_heard_all(theirs.journal, mine.journal)
-  claim mine.board.translations.is_prefix_of(theirs.board.translations)
+pub proof fn shortenings_form_one_chain(
+  mine: [Frozen<Change>],
+  my_version: Version,
+  theirs: [Frozen<Change>],
+  their_version: Version,
+) {
+  require is_counted_by(mine, my_version), is_counted_by(theirs, their_version)
+  require has_heard_all(theirs, mine)
+  claim shortenings(mine).is_prefix_of(shortenings(theirs))
 
-  (start, whole) = (made_by(mine.journal, designated), made_by(theirs.journal, designated))
-  only_designated_shortens(mine.journal)
-  only_designated_shortens(theirs.journal)
+  (start, whole) = (made_by(mine, designated), made_by(theirs, designated))
+  only_designated_shortens(mine)
+  only_designated_shortens(theirs)
   prove every change in start { whole.has(change) }
 
   shortenings_only_grow(start, whole)
@@ -49,7 +55,7 @@ proof fn shortenings_only_grow(start: [Frozen<Change>], whole: [Frozen<Change>])
   claim shortenings(start).is_prefix_of(shortenings(whole))
 }
 
-proof fn counted_by_device(journal: [Frozen<Change>], version: Version, device: Size) {
+pub proof fn counted_by_device(journal: [Frozen<Change>], version: Version, device: Size) {
   spec own = made_by(journal, device)
 
   require every number, change in own { change.stamp.number == number }
