@@ -2,18 +2,17 @@
 //
 // A change is only applied after all those that its device had seen. So a move never gets here
 // before its column, or before the translations that its key was made under.
-import ./actions { Action, Drag, Drop, designated }
-import ./boards { Board, Move, MoveId, Stamp, fallback }
-import ./conflicts { are_open_losses, lost_move_ids }
-import ./drops { Spot, has_shown_labels, have_label, is_at_spot, key_for_drop, keys_for_drag }
+import ./actions { Action, Drag, Drop }
+import ./boards { Board, Move, MoveId, Stamp }
+import ./conflicts { lost_move_ids }
+import ./drops { has_shown_labels, is_at_spot, key_for_drop, keys_for_drag }
 import ./journals {
-  Change, Effect, Version, can_make, counted_by_device, is_counted_by, is_in_sequence, is_one_run,
-  lacks, shortenings,
+  Change, Effect, Version, can_make, counted_by_device, is_counted_by, is_in_sequence, lacks,
+  shortenings,
 }
-import ./selections { is_allowed, is_list_of, takes }
 import ./sort_keys { maker_of }
 
-part agreement, loss_guarantees
+part outcomes, agreement, loss_guarantees
 
 pub type Replica {
   pub readonly device: Size,
@@ -37,105 +36,31 @@ pub fn Replica.new(device: Size, device_count: Size) -> Replica {
   Replica { device, version: List.filled(device_count, 0) }
 }
 
-// Takes an action on this device's screen, or fails with a Refusal.
+// Takes an action on this device's screen, or fails with a Refusal. The terms of its claims are in
+// outcomes.stet.
 pub fn Replica.act(edit self, action: Action, now: Duration) {
+  // An action is refused just when this screen doesn't allow it, and then nothing changes.
+  claim succeeds == can_take(action, old @board, old @device)
   claim if fails { identical(self, old self) }
-  claim if action is :shorten { succeeds == (old @device == designated) }
 
-  // Whatever is on this screen can be deleted, except the fallback, and a new column can be added.
-  claim if action is :delete_card(name) { succeeds == (old @board.cards).has(name) }
-  claim if action is :delete_column(name) { succeeds == (old @board.columns).has(name) }
-  claim if action is :add_column(name) { succeeds == is_new_column(old @board, name) }
-
-  // A card on this screen, or one with a new name, can be dropped at any spot on it.
-  claim if action is :move_card(drop) {
-    succeeds
-      == ((old @board.cards).has(drop.card) and is_on_screen(old @board, drop.column, drop.spot))
+  // Otherwise the journal, which is what other devices get, gains one change that records it.
+  claim if succeeds {
+    @journal.last() is some(change)
+      and has_made(old self, self, change.effect, now)
+      and records(change, action, old self, @board)
   }
 
-  claim if action is :add_card(drop) {
-    succeeds
-      == (is_new_card(old @board, drop.card) and is_on_screen(old @board, drop.column, drop.spot))
-  }
-
-  // A drop takes effect on its own screen, however wrong anyone's clock is. The card is at its
-  // spot, and its move carries that key and names the shortening that the key was made under.
+  // It takes effect on its own screen, however wrong anyone's clock is.
   claim if succeeds and action is :add_card(drop) | :move_card(drop) {
-    @board.cards.get(drop.card) is some(card)
-      and @board.shown_in(card) == drop.column
-      and is_at_spot(old @board, drop.column, drop.spot, card.key)
-      and card.move.key == card.key
-      and card.move.epoch == @board.translations.size
+    has_dropped(drop, old @board, @board)
   }
 
-  // No other card moves, or has the dropped card's key.
-  claim if succeeds and action is :add_card(drop) | :move_card(drop) {
-    identical(@board.columns, old @board.columns) and every other: Text {
-      other == drop.card
-        or (@board.cards.get(other) == (old @board.cards).get(other)
-          and @board.cards.get(other)?.key != @board.cards[drop.card].key)
-    }
-  }
-
-  // Any cards that make a selection can be dragged to any spot, except after one of them.
-  claim if action is :drag(drag) { succeeds == can_drag(old @board, drag) }
-
-  // They all land there, side by side and in order, whatever the clocks say. No other card moves.
   claim if succeeds and action is :drag(drag) {
-    @journal.last() is some(change)
-      and change.effect is :moves(moves)
-      and carry_out(moves, drag, old @board)
-      and have_landed(moves, change.stamp, old @board, @board)
+    @journal.last() is some(change) and has_dragged(drag, change, old @board, @board)
   }
 
-  // A key only gets another drag's label from a card on this screen. A drag's own names its change.
-  claim if succeeds and action is :add_card(drop) | :move_card(drop) {
-    @board.cards.get(drop.card) is some(card) and has_shown_labels(old @board, card.key)
-  }
-
-  claim if succeeds and action is :drag(_) {
-    @journal.last() is some(change)
-      and change.effect is :moves(moves)
-      and are_labeled(moves, old @board, change.stamp.device, change.stamp.number)
-  }
-
-  // Shortening adds or removes no card, and changes no card's column or order.
-  claim if succeeds and action is :shorten {
-    identical(@board.columns, old @board.columns)
-      and (every name: Text {
-        @board.cards.get(name)?.move == (old @board.cards).get(name)?.move
-      })
-      and every a, was_a in old @board.cards {
-        every b, was_b in old @board.cards {
-          (@board.cards[a].key < @board.cards[b].key) == (was_a.key < was_b.key)
-        }
-      }
-  }
-
-  // Any device can clear the lost moves. That takes just those on its screen, and leaves the board.
-  claim if action is :clear_lost_moves {
-    succeeds
-      and identical(@board, old @board)
-      and @journal.last() is some(change)
-      and change.effect is :clear(ids)
-      and are_open_losses(ids, old @journal)
-  }
-
-  // The journal, which is what other devices get, gains one change.
-  claim if succeeds {
-    @journal.last() is some(change)
-      and @journal == old @journal + [change]
-      and change.seen == old @version
-      and records(change, action, @board)
-      and are_shown_moves(change.replaces, change.effect, old @board)
-  }
-
-  // It has this device's name, and the time by its clock unless a move that it replaces is later.
-  claim if succeeds {
-    @journal.last() is some(change)
-      and change.stamp.device == old @device
-      and is_latest_of(change.stamp.time, now, change.replaces)
-  }
+  claim if succeeds and action is :shorten { keeps_cards_in_place(old @board, @board) }
+  claim if action is :clear_lost_moves { identical(@board, old @board) }
 
   if action.refusal(@board, @device) is some(refusal) { fail refusal }
   match action {
@@ -147,102 +72,6 @@ pub fn Replica.act(edit self, action: Action, now: Duration) {
     :shorten => @make(:shorten(Frozen.of(@board.fresh_keys())), now)
     :clear_lost_moves => @make(:clear(lost_move_ids(@journal)), now)
   }
-}
-
-// The change says what was done.
-spec fn records(change: Change, action: Action, after: Board) -> Bool {
-  match action {
-    :add_card(drop) | :move_card(drop) => after.cards.get(drop.card) is some(card)
-      and card.move.card == drop.card
-      and card.move.column == drop.column
-      and change.effect == :moves([card.move])
-      and change.stamp == card.stamp
-    :drag(_) => change.effect is :moves(_)
-    :delete_card(name) => change.effect == :delete_card(name)
-    :add_column(name) => change.effect == :add_column(name)
-    :delete_column(name) => change.effect == :delete_column(name)
-    :shorten => change.effect is :shorten(_)
-    :clear_lost_moves => change.effect is :clear(_)
-  }
-}
-
-// The moves put just the drag's cards at its spot, in its order, with no other card among them.
-spec fn carry_out(moves: [Move], drag: Drag, board: Board) -> Bool {
-  is_list_of(moves.map(move => move.card), drag.selection, board)
-    and is_one_run(moves)
-    and (every move in moves {
-      move.column == drag.column
-        and move.epoch == board.translations.size
-        and is_at_spot(board, drag.column, drag.spot, move.key)
-    })
-    and every _, card in board.cards {
-      (every move in moves { card.key < move.key }) or every move in moves { move.key < card.key }
-    }
-}
-
-spec fn are_labeled(moves: [Move], board: Board, device: Size, number: Size) -> Bool {
-  any size: Size {
-    have_label(board, moves.map(move => move.key), size, device, number)
-  }
-}
-
-spec fn have_landed(moves: [Move], stamp: Stamp, before: Board, after: Board) -> Bool {
-  identical(after.columns, before.columns)
-    and after.translations == before.translations
-    and (every move in moves {
-      after.cards.get(move.card) is some(card)
-        and card.move == move
-        and card.stamp == stamp
-        and card.key == move.key
-    })
-    and every other: Text {
-      moves.any(move => move.card == other) or after.cards.get(other) == before.cards.get(other)
-    }
-}
-
-// These are the moves that the board shows for the effect's cards, and no others.
-spec fn are_shown_moves(ids: [MoveId], effect: Effect, board: Board) -> Bool {
-  (every id in ids {
-    touches(effect, id.card) and board.cards.get(id.card)?.stamp == id.stamp
-  })
-    and every name, card in board.cards {
-      if touches(effect, name) { ids.has(MoveId { card: name, stamp: card.stamp }) }
-    }
-}
-
-spec fn touches(effect: Effect, card: Text) -> Bool {
-  match effect {
-    :moves(moves) => moves.any(move => move.card == card)
-    :delete_card(name) => name == card
-    :add_column(_) | :delete_column(_) | :shorten(_) | :clear(_) => false
-  }
-}
-
-spec fn is_latest_of(time: Duration, now: Duration, replaces: [MoveId]) -> Bool {
-  now <= time
-    and (every id in replaces { id.stamp.time <= time })
-    and (time == now or any id in replaces { id.stamp.time == time })
-}
-
-spec fn is_new_card(board: Board, card: Text) -> Bool {
-  not board.cards.has(card) and not board.deleted_cards.has(card)
-}
-
-spec fn is_new_column(board: Board, column: Text) -> Bool {
-  column != fallback and not board.columns.has(column) and not board.deleted_columns.has(column)
-}
-
-spec fn is_on_screen(board: Board, column: Text, spot: Spot) -> Bool {
-  (column == fallback or board.columns.has(column))
-    and if spot is :after(name) {
-      board.cards.get(name) is some(above) and board.shown_in(above) == column
-    }
-}
-
-spec fn can_drag(board: Board, drag: Drag) -> Bool {
-  is_allowed(drag.selection, board)
-    and is_on_screen(board, drag.column, drag.spot)
-    and if drag.spot is :after(name) { not takes(drag.selection, board, name) }
 }
 
 // Makes this device's next change, and applies it.
@@ -265,18 +94,6 @@ fn Replica.make_moves(edit self, take moves: List<Move>, now: Duration) {
   claim @journal.last() is some(change) and have_landed(old moves, change.stamp, old @board, @board)
 
   @make(:moves(moves), now)
-}
-
-spec fn has_made(before: Replica, after: Replica, effect: Effect, now: Duration) -> Bool {
-  after.journal.last() is some(change)
-    and after.journal == before.journal + [change]
-    and change.effect == effect
-    and change.seen == before.version
-    and change.stamp.device == before.device
-    and change.stamp.number == before.version.get(before.device)
-    and is_latest_of(change.stamp.time, now, change.replaces)
-    and are_shown_moves(change.replaces, effect, before.board)
-    and every id in change.replaces { id.stamp < change.stamp }
 }
 
 fn Replica.shown_moves(self, effect: Effect) -> List<MoveId> {
