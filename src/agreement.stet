@@ -3,9 +3,7 @@
 part of replicas
 
 import ./boards { equal_boards_look_alike, is_above, late_moves_keep_their_place }
-import ./journals {
-  has_heard_all, has_move, same_shortenings, shortenings_form_one_chain, stamps_differ,
-}
+import ./journals { has_heard_all, same_shortenings, shortenings_form_one_chain, stamps_differ }
 
 // Devices that have heard of the same changes show the same board, in whatever order they heard.
 pub proof fn same_changes_give_same_board(a: Replica, b: Replica) {
@@ -60,7 +58,7 @@ pub proof fn a_drag_is_whole(replica: Replica, name: Text) {
   spec shown = replica.board.cards[name]
   claim any change in replica.journal {
     change.stamp == shown.stamp
-      and change.effect is :moves(moves)
+      and change.effect is :place_cards(moves)
       and moves.has(shown.move)
       and every move in moves { has_had(replica.board, move, change.stamp) }
   }
@@ -86,13 +84,12 @@ spec fn has_deletions_of(board: Board, journal: [Frozen<Change>]) -> Bool {
 // Each card that has been moved and not deleted is where its move with the greatest stamp put it.
 spec fn has_latest_moves_of(board: Board, journal: [Frozen<Change>]) -> Bool {
   (every name, card in board.cards {
-    card.move.card == name
-      and any change in journal { change.stamp == card.stamp and has_move(change, card.move) }
+    card.move.card == name and any change in journal {
+      change.stamp == card.stamp and change.effect.moves().has(card.move)
+    }
   })
     and every change in journal {
-      if change.effect is :moves(moves) {
-        every move in moves { is_settled_by(board, move.card, change.stamp) }
-      }
+      every move in change.effect.moves() { is_settled_by(board, move.card, change.stamp) }
     }
 }
 

@@ -1,7 +1,7 @@
 // Finds the moves that lost to competing ones. The answer depends only on which changes a journal
 // has, and not on their order, so devices agree on it.
 import ./boards { Move, MoveId, Stamp, has_each_card_once }
-import ./journals { Change, has_heard_all, has_move, is_in_sequence }
+import ./journals { Change, has_heard_all, is_in_sequence }
 
 part proofs/conflicts
 
@@ -13,8 +13,8 @@ pub data LostMove {
   deletion: Frozen<Change>?,  // the card's first, whatever the move lost to
 }
 
-// What has been done to one card.
-type History { moves: List<Frozen<Change>> = [], deletions: List<Frozen<Change>> = [] }
+// The changes that have moved or deleted one card, each in the order of their stamps.
+type History { placed_by: List<Frozen<Change>> = [], deleted_by: List<Frozen<Change>> = [] }
 
 // Returns the moves that no longer stand, though nobody who saw one there moved or deleted its
 // card, apart from those that have been cleared. They're in the order of their stamps, and those of
@@ -45,19 +45,19 @@ pub fn lost_moves(journal: [Frozen<Change>]) -> List<LostMove> {
 
     invariant every done in 0..at { lists_losses_of(lost, in_order[done], journal) }
 
-    :moves(dropped) = change.effect else continue
+    :place_cards(moves) = change.effect else continue
     spec earlier = lost
-    for position, move in dropped {
+    for position, move in moves {
       invariant earlier.is_prefix_of(lost) and is_in_report_order(lost)
       invariant every each in lost { is_true_report(journal, each) }
       invariant every i in earlier.size..lost.size {
         lost[i].stamp == change.stamp
-          and every later in position..dropped.size { lost[i].move.key < dropped[later].key }
+          and every later in position..moves.size { lost[i].move.key < moves[later].key }
       }
 
       invariant every done in 0..position {
-        if is_open_loss(journal, dropped[done].card, change.stamp) {
-          lists(lost, dropped[done].card, change.stamp)
+        if is_open_loss(journal, moves[done].card, change.stamp) {
+          lists(lost, moves[done].card, change.stamp)
         }
       }
 
@@ -69,7 +69,7 @@ pub fn lost_moves(journal: [Frozen<Change>]) -> List<LostMove> {
         continue
       }
 
-      loss = LostMove { move, stamp: change.stamp, winner, deletion: history.deletions.first() }
+      loss = LostMove { move, stamp: change.stamp, winner, deletion: history.deleted_by.first() }
       proof winner_is_true(journal, history, loss)
       lost.push(loss)
     }
@@ -105,11 +105,11 @@ fn cleared_moves(journal: [Frozen<Change>]) -> Set<MoveId> {
 // Had the next move's device seen the move with this stamp, it would have shown it, and so replaced
 // it.
 fn History.winner_over(self, stamp: Stamp) -> Frozen<Change>? {
-  proved require ascends(@moves)
+  proved require ascends(@placed_by)
   claim is_next_in(self, stamp, result)
 
-  next = @moves.partition_point(change => change.stamp <= stamp)
-  @moves.get(next) else @deletions.first()
+  next = @placed_by.partition_point(change => change.stamp <= stamp)
+  @placed_by.get(next) else @deleted_by.first()
 }
 
 // Groups changes by their cards, and keeps their order.
@@ -120,16 +120,17 @@ fn histories(in_order: [Frozen<Change>]) -> Map<Text, History> {
   var by_card = Map<Text, History>()
   for at, change in in_order {
     invariant every card: Text {
-      moves_in(by_card, card) == in_order[..at].filter(each => moves(each, card))
+      history_in(by_card, card).placed_by == in_order[..at].filter(each => each.effect.places(card))
     }
 
     invariant every card: Text {
-      deletions_in(by_card, card) == in_order[..at].filter(each => deletes(each, card))
+      history_in(by_card, card).deleted_by
+        == in_order[..at].filter(each => each.effect.deletes(card))
     }
 
     match change.effect {
-      :moves(dropped) => add_moves(edit by_card, dropped, change)
-      :delete_card(card) => by_card.get_or_insert(card, History {}).deletions.push(change)
+      :place_cards(moves) => add_moves(edit by_card, moves, change)
+      :delete_card(card) => by_card.get_or_insert(card, History {}).deleted_by.push(change)
       :add_column(_) | :delete_column(_) | :shorten(_) | :clear(_) => {}
     }
   }
@@ -141,14 +142,14 @@ fn histories(in_order: [Frozen<Change>]) -> Map<Text, History> {
   by_card
 }
 
-fn add_moves(edit by_card: Map<Text, History>, dropped: [Move], change: Frozen<Change>) {
-  proved require has_each_card_once(dropped)
-  claim has_added(by_card, old by_card, dropped, change)
+fn add_moves(edit by_card: Map<Text, History>, moves: [Move], change: Frozen<Change>) {
+  proved require has_each_card_once(moves)
+  claim has_added(by_card, old by_card, moves, change)
 
-  for at, move in dropped {
-    invariant has_added(by_card, old by_card, dropped[..at], change)
+  for at, move in moves {
+    invariant has_added(by_card, old by_card, moves[..at], change)
 
-    by_card.get_or_insert(move.card, History {}).moves.push(change)
+    by_card.get_or_insert(move.card, History {}).placed_by.push(change)
   }
 }
 
@@ -157,7 +158,7 @@ pub spec fn lists(report: [LostMove], card: Text, stamp: Stamp) -> Bool {
 }
 
 pub spec fn lists_losses_of(report: [LostMove], change: Change, journal: [Frozen<Change>]) -> Bool {
-  every move in moves_of(change) {
+  every move in change.effect.moves() {
     if is_open_loss(journal, move.card, change.stamp) { lists(report, move.card, change.stamp) }
   }
 }
@@ -177,10 +178,10 @@ pub spec fn is_listed_before(a: LostMove, b: LostMove) -> Bool {
 pub spec fn are_open_losses(ids: [MoveId], journal: [Frozen<Change>]) -> Bool {
   (every id in ids {
     is_open_loss(journal, id.card, id.stamp)
-      and any change in journal { change.stamp == id.stamp and moves(change, id.card) }
+      and any change in journal { change.stamp == id.stamp and change.effect.places(id.card) }
   })
     and every change in journal {
-      every move in moves_of(change) {
+      every move in change.effect.moves() {
         if is_open_loss(journal, move.card, change.stamp) {
           ids.has(MoveId { card: move.card, stamp: change.stamp })
         }
@@ -194,7 +195,7 @@ pub spec fn is_open_loss(journal: [Frozen<Change>], card: Text, stamp: Stamp) ->
 
 pub spec fn has_lost(journal: [Frozen<Change>], card: Text, stamp: Stamp) -> Bool {
   not is_replaced(journal, card, stamp) and any other in journal {
-    deletes(other, card) or (moves(other, card) and stamp < other.stamp)
+    other.effect.deletes(card) or (other.effect.places(card) and stamp < other.stamp)
   }
 }
 
@@ -209,7 +210,9 @@ pub spec fn is_cleared(journal: [Frozen<Change>], card: Text, stamp: Stamp) -> B
 }
 
 pub spec fn is_true_report(journal: [Frozen<Change>], lost: LostMove) -> Bool {
-  (any change in journal { change.stamp == lost.stamp and has_move(change, lost.move) })
+  (any change in journal {
+    change.stamp == lost.stamp and change.effect.moves().has(lost.move)
+  })
     and not is_replaced(journal, lost.move.card, lost.stamp)
     and not is_cleared(journal, lost.move.card, lost.stamp)
     and journal.has(lost.winner)
@@ -219,35 +222,23 @@ pub spec fn is_true_report(journal: [Frozen<Change>], lost: LostMove) -> Bool {
 
 spec fn has_first_deletion(journal: [Frozen<Change>], lost: LostMove) -> Bool {
   card = lost.move.card
-  first = lost.deletion else return not any change in journal { deletes(change, card) }
-  journal.has(first) and deletes(first, card) and every other in journal {
-    if deletes(other, card) { first.stamp <= other.stamp }
+  first = lost.deletion else return not any change in journal { change.effect.deletes(card) }
+  journal.has(first) and first.effect.deletes(card) and every other in journal {
+    if other.effect.deletes(card) { first.stamp <= other.stamp }
   }
 }
 
 // The winner is the card's next move, or if there's none, its first deletion.
 spec fn is_winner(journal: [Frozen<Change>], lost: LostMove) -> Bool {
   (card, winner) = (lost.move.card, lost.winner)
-  if moves(winner, card) {
+  if winner.effect.places(card) {
     lost.stamp < winner.stamp and every other in journal {
-      if moves(other, card) and lost.stamp < other.stamp { winner.stamp <= other.stamp }
+      if other.effect.places(card) and lost.stamp < other.stamp { winner.stamp <= other.stamp }
     }
   } else {
-    deletes(winner, card) and every other in journal {
-      (if moves(other, card) { other.stamp <= lost.stamp })
-        and if deletes(other, card) { winner.stamp <= other.stamp }
+    winner.effect.deletes(card) and every other in journal {
+      (if other.effect.places(card) { other.stamp <= lost.stamp })
+        and if other.effect.deletes(card) { winner.stamp <= other.stamp }
     }
   }
-}
-
-spec fn moves(change: Change, card: Text) -> Bool {
-  any move in moves_of(change) { move.card == card }
-}
-
-spec fn moves_of(change: Change) -> [Move] {
-  if change.effect is :moves(all) { all } else { [] }
-}
-
-spec fn deletes(change: Change, card: Text) -> Bool {
-  change.effect is :delete_card(name) and name == card
 }

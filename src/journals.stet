@@ -13,12 +13,23 @@ pub type Version = List<Size>
 pub type Effect =
   | add_column(Text)
   | delete_column(Text)
-  | moves(List<Move>)  // of the cards that were dropped together, from the top down
+  | place_cards(List<Move>)  // a drop's one move, or a drag's from the top down
   | delete_card(Text)
   | shorten(Frozen<Translation>)
   // The lost moves that its screen listed. A time or a version in their place would also cover
   // moves that nobody has yet seen lose, and those would vanish unreported.
   | clear(List<MoveId>)
+
+// The moves that an effect makes. Only a drop or a drag has any.
+pub spec fn Effect.moves(self) -> [Move] {
+  if self is :place_cards(moves) { moves } else { [] }
+}
+
+pub spec fn Effect.places(self, card: Text) -> Bool {
+  any move in @moves() { move.card == card }
+}
+
+pub spec fn Effect.deletes(self, card: Text) -> Bool { self is :delete_card(name) and name == card }
 
 pub type Change {
   pub readonly stamp: Stamp,
@@ -48,7 +59,7 @@ pub fn Change.new(
 
 pub spec fn can_make(device: Size, effect: Effect) -> Bool {
   (if effect is :shorten(_) { device == designated })
-    and if effect is :moves(moves) {
+    and if effect is :place_cards(moves) {
       is_one_run(moves) and every move in moves { maker_of(move.key) == device }
     }
 }
@@ -60,10 +71,6 @@ pub spec fn is_one_run(moves: [Move]) -> Bool {
       moves[i].column == moves[j].column and moves[i].key < moves[j].key
     }
   }
-}
-
-pub spec fn has_move(change: Change, move: Move) -> Bool {
-  change.effect is :moves(moves) and moves.has(move)
 }
 
 pub spec fn has_heard_all(journal: [Frozen<Change>], changes: [Frozen<Change>]) -> Bool {

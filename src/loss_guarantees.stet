@@ -7,7 +7,7 @@ import ./conflicts { is_cleared, is_listed_before, is_replaced, lists, lists_all
 // A move never just vanishes. It's on the board, someone who saw it there replaced it, it's
 // listed as lost, or it has been cleared. A move that's listed is none of the others.
 pub proof fn no_move_vanishes(replica: Replica, change: Frozen<Change>, move: Move) {
-  require replica.journal.has(change), has_move(change, move)
+  require replica.journal.has(change), change.effect.moves().has(move)
 
   spec stands = replica.board.cards.get(move.card) is some(card)
     and card.stamp == change.stamp

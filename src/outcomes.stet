@@ -61,19 +61,14 @@ spec fn has_made(before: Replica, after: Replica, effect: Effect, now: Duration)
 // These are the moves that the board shows for the effect's cards, and no others.
 spec fn are_shown_moves(ids: [MoveId], effect: Effect, board: Board) -> Bool {
   (every id in ids {
-    touches(effect, id.card) and board.cards.get(id.card)?.stamp == id.stamp
+    (effect.places(id.card) or effect.deletes(id.card))
+      and board.cards.get(id.card)?.stamp == id.stamp
   })
     and every name, card in board.cards {
-      if touches(effect, name) { ids.has(MoveId { card: name, stamp: card.stamp }) }
+      if effect.places(name) or effect.deletes(name) {
+        ids.has(MoveId { card: name, stamp: card.stamp })
+      }
     }
-}
-
-spec fn touches(effect: Effect, card: Text) -> Bool {
-  match effect {
-    :moves(moves) => moves.any(move => move.card == card)
-    :delete_card(name) => name == card
-    :add_column(_) | :delete_column(_) | :shorten(_) | :clear(_) => false
-  }
 }
 
 // The time is that by the device's clock, unless a move that it replaces is later.
@@ -89,9 +84,9 @@ spec fn records(change: Change, action: Action, before: Replica, after: Board) -
     :add_card(drop) | :move_card(drop) => after.cards.get(drop.card) is some(card)
       and card.move.card == drop.card
       and card.move.column == drop.column
-      and change.effect == :moves([card.move])
+      and change.effect == :place_cards([card.move])
       and change.stamp == card.stamp
-    :drag(_) => change.effect is :moves(_)
+    :drag(_) => change.effect is :place_cards(_)
     :delete_card(name) => change.effect == :delete_card(name)
     :add_column(name) => change.effect == :add_column(name)
     :delete_column(name) => change.effect == :delete_column(name)
@@ -120,7 +115,7 @@ spec fn has_dropped(drop: Drop, before: Board, after: Board) -> Bool {
 }
 
 spec fn has_dragged(drag: Drag, change: Change, before: Board, after: Board) -> Bool {
-  change.effect is :moves(moves)
+  change.effect is :place_cards(moves)
     and carry_out(moves, drag, before)
     and are_labeled(moves, before, change.stamp.device, change.stamp.number)
     and have_landed(moves, change.stamp, before, after)

@@ -85,22 +85,22 @@ fn Replica.make(edit self, take effect: Effect, now: Duration) {
 }
 
 fn Replica.make_moves(edit self, take moves: List<Move>, now: Duration) {
-  proved require can_make(@device, :moves(moves))
+  proved require can_make(@device, :place_cards(moves))
   proved require every move in moves {
     move.epoch == @board.translations.size and not @board.deleted_cards.has(move.card)
   }
 
-  claim has_made(old self, self, :moves(old moves), now)
+  claim has_made(old self, self, :place_cards(old moves), now)
   claim @journal.last() is some(change) and have_landed(old moves, change.stamp, old @board, @board)
 
-  @make(:moves(moves), now)
+  @make(:place_cards(moves), now)
 }
 
 fn Replica.shown_moves(self, effect: Effect) -> List<MoveId> {
   claim are_shown_moves(result, effect, @board)
 
   match effect {
-    :moves(moves) => moves.filter_map(move => @shown_move(move.card))
+    :place_cards(moves) => moves.filter_map(move => @shown_move(move.card))
     :delete_card(name) => if @shown_move(name) is some(id) { [id] } else { [] }
     :add_column(_) | :delete_column(_) | :shorten(_) | :clear(_) => []
   }
@@ -174,7 +174,7 @@ fn Replica.apply(edit self, take change: Frozen<Change>) {
   match change.effect {
     :add_column(name) => @board.add_column(name, change.stamp)
     :delete_column(name) => @board.delete_column(name)
-    :moves(moves) => @board.place_all(moves, change.stamp)
+    :place_cards(moves) => @board.place_all(moves, change.stamp)
     :delete_card(name) => @board.delete_card(name)
     :shorten(translation) => @board.shorten(translation)
     :clear(_) => {}

@@ -85,13 +85,13 @@ fn key_lengths(board: Board) -> Text {
 
 fn describe_loss(lost: LostMove, devices: [Device]) -> Text {
   (loser, winner) = (lost.stamp, lost.winner.stamp)
-  rival: Text = if lost.winner.effect is :moves(moves) {
+  rival: Text = if lost.winner.effect is :place_cards(moves) {
     "move to {moves[0].column}"
   } else {
     "deletion"
   }
 
-  ending: Text = if lost.winner.effect is :moves(_) and lost.deletion is some(deletion) {
+  ending: Text = if lost.winner.effect is :place_cards(_) and lost.deletion is some(deletion) {
     " (card deleted by {devices[deletion.stamp.device].name} at {deletion.stamp.time})"
   } else {
     ""

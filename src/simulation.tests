@@ -53,7 +53,7 @@ test "moves spread while the designated node is down, and it shortens keys once 
 // Each of the change's cards has got its move, a later one or a deletion, or else none has its
 // move.
 fn has_all_or_none(board: Board, change: Change) -> Bool {
-  :moves(moves) = change.effect else return true
+  :place_cards(moves) = change.effect else return true
   stamps = moves
     .filter(move => not board.deleted_cards.has(move.card))
     .map(move => board.cards.get(move.card)?.stamp)

@@ -3,19 +3,19 @@ part of conflicts
 spec fn has_histories_of(by_card: Map<Text, History>, journal: [Frozen<Change>]) -> Bool {
   (every card, history in by_card { is_history_of(history, card, journal) })
     and every change in journal {
-      (every move in moves_of(change) { by_card.has(move.card) })
+      (every move in change.effect.moves() { by_card.has(move.card) })
         and if change.effect is :delete_card(card) { by_card.has(card) }
     }
 }
 
 spec fn is_history_of(history: History, card: Text, journal: [Frozen<Change>]) -> Bool {
-  ascends(history.moves)
-    and ascends(history.deletions)
-    and (every change in history.moves { journal.has(change) and moves(change, card) })
-    and (every change in history.deletions { journal.has(change) and deletes(change, card) })
+  ascends(history.placed_by)
+    and ascends(history.deleted_by)
+    and (every change in history.placed_by { journal.has(change) and change.effect.places(card) })
+    and (every change in history.deleted_by { journal.has(change) and change.effect.deletes(card) })
     and every change in journal {
-      (if moves(change, card) { history.moves.has(change) })
-        and if deletes(change, card) { history.deletions.has(change) }
+      (if change.effect.places(card) { history.placed_by.has(change) })
+        and if change.effect.deletes(card) { history.deleted_by.has(change) }
     }
 }
 
@@ -25,46 +25,42 @@ spec fn ascends(changes: [Frozen<Change>]) -> Bool {
   }
 }
 
-spec fn moves_in(by_card: Map<Text, History>, card: Text) -> [Frozen<Change>] {
-  if by_card.get(card) is some(history) { history.moves } else { [] }
-}
-
-spec fn deletions_in(by_card: Map<Text, History>, card: Text) -> [Frozen<Change>] {
-  if by_card.get(card) is some(history) { history.deletions } else { [] }
+spec fn history_in(by_card: Map<Text, History>, card: Text) -> History {
+  by_card.get(card) else History {}
 }
 
 spec fn has_added(
   after: Map<Text, History>,
   before: Map<Text, History>,
-  dropped: [Move],
+  moves: [Move],
   change: Frozen<Change>,
 ) -> Bool {
   every card: Text {
-    deletions_in(after, card) == deletions_in(before, card)
-      and if any move in dropped { move.card == card } {
-        moves_in(after, card) == moves_in(before, card) + [change]
+    history_in(after, card).deleted_by == history_in(before, card).deleted_by
+      and if any move in moves { move.card == card } {
+        history_in(after, card).placed_by == history_in(before, card).placed_by + [change]
       } else {
-        moves_in(after, card) == moves_in(before, card)
+        history_in(after, card).placed_by == history_in(before, card).placed_by
       }
   }
 }
 
 proof fn filters_give_history(history: History, card: Text, in_order: [Frozen<Change>]) {
   require ascends(in_order)
-  require history.moves == in_order.filter(each => moves(each, card))
-  require history.deletions == in_order.filter(each => deletes(each, card))
+  require history.placed_by == in_order.filter(each => each.effect.places(card))
+  require history.deleted_by == in_order.filter(each => each.effect.deletes(card))
   claim is_history_of(history, card, in_order)
 }
 
 // `next` is the history's first move after the stamp, or if there's none, its first deletion.
 spec fn is_next_in(history: History, stamp: Stamp, next: Frozen<Change>?) -> Bool {
-  if every change in history.moves { change.stamp <= stamp } {
-    next == history.deletions.first()
+  if every change in history.placed_by { change.stamp <= stamp } {
+    next == history.deleted_by.first()
   } else {
     next is some(first)
-      and history.moves.has(first)
+      and history.placed_by.has(first)
       and stamp < first.stamp
-      and every change in history.moves { change.stamp <= stamp or first.stamp <= change.stamp }
+      and every change in history.placed_by { change.stamp <= stamp or first.stamp <= change.stamp }
   }
 }
 
