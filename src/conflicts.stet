@@ -195,7 +195,7 @@ pub spec fn is_open_loss(journal: [Frozen<Change>], card: Text, stamp: Stamp) ->
 
 pub spec fn has_lost(journal: [Frozen<Change>], card: Text, stamp: Stamp) -> Bool {
   not is_replaced(journal, card, stamp) and any other in journal {
-    other.effect.deletes(card) or (other.effect.places(card) and stamp < other.stamp)
+    other.effect.deletes(card) or places_later(other, card, stamp)
   }
 }
 
@@ -215,30 +215,34 @@ pub spec fn is_true_report(journal: [Frozen<Change>], lost: LostMove) -> Bool {
   })
     and not is_replaced(journal, lost.move.card, lost.stamp)
     and not is_cleared(journal, lost.move.card, lost.stamp)
-    and journal.has(lost.winner)
+    and is_first_deletion(journal, lost.move.card, lost.deletion)
     and is_winner(journal, lost)
-    and has_first_deletion(journal, lost)
 }
 
-spec fn has_first_deletion(journal: [Frozen<Change>], lost: LostMove) -> Bool {
-  card = lost.move.card
-  first = lost.deletion else return not any change in journal { change.effect.deletes(card) }
+// `deletion` is the card's first, or none if nobody has deleted it.
+spec fn is_first_deletion(
+  journal: [Frozen<Change>],
+  card: Text,
+  deletion: Frozen<Change>?,
+) -> Bool {
+  first = deletion else return not any change in journal { change.effect.deletes(card) }
   journal.has(first) and first.effect.deletes(card) and every other in journal {
     if other.effect.deletes(card) { first.stamp <= other.stamp }
   }
 }
 
-// The winner is the card's next move, or if there's none, its first deletion.
+// The winner is the card's next move, or if there's none, the deletion that the loss comes with.
 spec fn is_winner(journal: [Frozen<Change>], lost: LostMove) -> Bool {
   (card, winner) = (lost.move.card, lost.winner)
-  if winner.effect.places(card) {
-    lost.stamp < winner.stamp and every other in journal {
-      if other.effect.places(card) and lost.stamp < other.stamp { winner.stamp <= other.stamp }
+  if any other in journal { places_later(other, card, lost.stamp) } {
+    journal.has(winner) and places_later(winner, card, lost.stamp) and every other in journal {
+      if places_later(other, card, lost.stamp) { winner.stamp <= other.stamp }
     }
   } else {
-    winner.effect.deletes(card) and every other in journal {
-      (if other.effect.places(card) { other.stamp <= lost.stamp })
-        and if other.effect.deletes(card) { winner.stamp <= other.stamp }
-    }
+    lost.deletion == winner
   }
+}
+
+spec fn places_later(change: Change, card: Text, stamp: Stamp) -> Bool {
+  change.effect.places(card) and stamp < change.stamp
 }

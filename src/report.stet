@@ -84,19 +84,22 @@ fn key_lengths(board: Board) -> Text {
 }
 
 fn describe_loss(lost: LostMove, devices: [Device]) -> Text {
-  (loser, winner) = (lost.stamp, lost.winner.stamp)
-  rival: Text = if lost.winner.effect is :place_cards(moves) {
-    "move to {moves[0].column}"
-  } else {
-    "deletion"
+  loser = devices[lost.stamp.device]
+  "{lost.move.card}: {loser.name}'s move to {lost.move.column} at {lost.stamp.time} "
+    + "lost to {describe_winner(lost, devices)}"
+}
+
+// Names the card's deletion once, if it has one: as the winner, or else after the winning move.
+fn describe_winner(lost: LostMove, devices: [Device]) -> Text {
+  (winner, time) = (devices[lost.winner.stamp.device].name[..], lost.winner.stamp.time)
+  :place_cards(moves) = lost.winner.effect else return "{winner}'s deletion at {time}"
+
+  // A change has at least one move, and they're all to one column (is_one_run in journals.stet). So
+  // there's no need to search a long drag for this card's.
+  var text = "{winner}'s move to {moves[0].column} at {time}"
+  if lost.deletion is some(deletion) {
+    text.add(" (card deleted by {devices[deletion.stamp.device].name} at {deletion.stamp.time})")
   }
 
-  ending: Text = if lost.winner.effect is :place_cards(_) and lost.deletion is some(deletion) {
-    " (card deleted by {devices[deletion.stamp.device].name} at {deletion.stamp.time})"
-  } else {
-    ""
-  }
-
-  "{lost.move.card}: {devices[loser.device].name}'s move to {lost.move.column} at {loser.time} "
-    + "lost to {devices[winner.device].name}'s {rival} at {winner.time}{ending}"
+  text
 }

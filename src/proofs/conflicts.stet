@@ -77,7 +77,8 @@ proof fn stands_without_winner(
 proof fn winner_is_true(journal: [Frozen<Change>], history: History, lost: LostMove) {
   require is_history_of(history, lost.move.card, journal)
   require is_next_in(history, lost.stamp, lost.winner)
-  claim journal.has(lost.winner) and is_winner(journal, lost)
+  require lost.deletion == history.deleted_by.first()
+  claim is_first_deletion(journal, lost.move.card, lost.deletion) and is_winner(journal, lost)
 }
 
 proof fn sorted_stamps_ascend(journal: [Frozen<Change>], in_order: [Frozen<Change>]) {
