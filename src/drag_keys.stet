@@ -5,12 +5,10 @@
 // copying the start of the key above them. So it takes a screen that shows the drag to make such a
 // key.
 import ./sort_keys { SortKey, between, copies_labels, is_apart, label_end, maker_of }
-import ./translation {
-  Translation, fresh_key_size, keeps_start, letters, shares_start, spelled, spelling_keeps_order,
-  spread_keys, translated, width_for,
+import ./spelling {
+  letter_count, letters, spelled, spelling_keeps_order, spread_keys, width_for, width_is_enough,
 }
-
-part proofs/drag_keys
+import ./translation { Translation, keeps_start, shares_start, translated }
 
 // Returns a start for keys that sort after `low` and before `high`. It's the key that one card
 // would get, the number of this device's change in letters, and a colon, as in "n1f:".
@@ -22,7 +20,7 @@ pub fn label_between(low: SortKey?, high: SortKey?, device: Size, number: Size) 
   claim result.size
     <= max(low?.size else 0, high?.size else 0) + "{device}".size + width_for(number) + 2
 
-  concat([between(low, high, device), letters(number, fresh_key_size(number)), [label_end]])
+  concat([between(low, high, device), letters(number, letter_count(number)), [label_end]])
 }
 
 // Returns ascending keys that are evenly spread. Like any other, each ends in a letter and its

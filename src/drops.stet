@@ -2,7 +2,7 @@
 import ./boards { Board }
 import ./drag_keys { is_label_of, keys_under, label_between }
 import ./sort_keys { SortKey, between, label_end, maker_of, stays_apart }
-import ./translation { width_for }
+import ./spelling { width_for }
 
 // Where in a column a card is dropped.
 pub type Spot = top | bottom | after(Text)

@@ -3,6 +3,7 @@
 // A translation also covers keys that its maker never saw, since an offline device may have made
 // some. It keeps all keys in order, so it doesn't matter whether a move arrives before it or after.
 import ./sort_keys { SortKey, dot, is_apart, maker_of, stays_apart }
+import ./spelling { letter_count, spread_keys, width_for }
 
 part proofs/translation
 
@@ -26,45 +27,11 @@ pub fn Translation.new(take keys: List<SortKey>) -> Translation {
   Translation { old_keys: keys, fresh_keys }
 }
 
-// Returns so many ascending keys of one size.
-pub fn spread_keys(count: Size) -> List<SortKey> {
-  claim result.size == count
-  claim every key in result { key[0] > dot and key.size == width_for(count) }
-  claim every key in result {
-    maker_of(key) is none and every c in key { 'a' <= c <= 'z' }
-  }
+// Returns the size of the fresh keys that a board with so many cards gets.
+pub fn fresh_key_size(card_count: Size) -> Size {
+  claim result == width_for(card_count)
 
-  claim every j in 0..count {
-    every i in 0..j { is_apart(result[i], result[j]) }
-  }
-
-  width = fresh_key_size(count)
-  step = 26.pow(width) / (count + 1)
-  keys: List<SortKey> = List.filled_by(count, i => letters((i + 1) * step, width))
-  prove every j in 0..count {
-    every i in 0..j { is_apart(keys[i], keys[j]) }
-  } by {
-    spelling_keeps_order((i + 1) * step, (j + 1) * step, width)
-  }
-
-  keys
-}
-
-// Returns the fewest letters that give so many cards a key each, not counting the key "aa…a".
-pub fn fresh_key_size(count: Size) -> Size {
-  claim result == width_for(count)
-  claim result >= 1 and 26.power(result) > count
-
-  if count < 26 { 1 } else { 1 + fresh_key_size(count / 26) }
-}
-
-// Writes a number in base 26.
-pub fn letters(number: Int, width: Size) -> List<u8> {
-  require number >= 0
-  claim result == spelled(number, width)
-
-  if width == 0 { return [] }
-  letters(number / 26, width - 1) + ['a' + u8(number % 26)]
+  letter_count(card_count)
 }
 
 // A listed key becomes its fresh one. Any other becomes the fresh key of the listed one before it,
@@ -128,10 +95,6 @@ pub proof fn keeps_start(translation: Translation, start: [u8], key: [u8]) {
 pub proof fn shortens(translation: Translation, key: SortKey) {
   require translation.old_keys.has(key)
   claim translated(translation, key).size == width_for(translation.old_keys.size)
-}
-
-pub spec fn width_for(count: Int) -> Int {
-  if count < 26 { 1 } else { 1 + width_for(count / 26) }
 }
 
 pub spec fn translated(translation: Translation, key: [u8]) -> [u8] {

@@ -17,21 +17,6 @@ spec fn common_start(a: [u8], b: [u8]) -> Int {
   if a.size == 0 or b.size == 0 or a[0] != b[0] { 0 } else { 1 + common_start(a[1..], b[1..]) }
 }
 
-pub spec fn spelled(number: Int, width: Int) -> [u8] {
-  claim result.size == max(width, 0) and every c in result { 'a' <= c <= 'z' }
-
-  if width <= 0 { return [] }
-  spelled(number / 26, width - 1) + [u8('a' + number.floor_mod(26))]
-}
-
-pub proof fn spelling_keeps_order(a: Int, b: Int, width: Int) {
-  require 0 <= width, 0 <= a < b < 26.power(width)
-  claim is_apart(spelled(a, width), spelled(b, width))
-  decreases b
-
-  if a / 26 < b / 26 { spelling_keeps_order(a / 26, b / 26, width - 1) }
-}
-
 // A key between two others starts with whatever they both start with.
 pub proof fn shares_start(low: [u8], key: [u8], high: [u8], size: Int) {
   require low.less(key), key.less(high)
