@@ -1,118 +1,98 @@
 // These tests run the real main on a simulated machine.
-import server/scenarios { CommandResult, run_command }
+import server/scenarios { CommandResult }
+import ./end_to_end/tool { output_of, predictable, run_tool, synced_team }
 
-const train: [u8] = embed "../examples/train.txt"
+with scenarios
 
-fn with_tool(scene: fn()) {
-  scenarios.run(main, autostart: false, files: [("train.txt", train.utf8_lossy())], scene)
+test "a show step prints the screens while they differ, and they agree at the end" {
+  ran = run_tool("run train.txt")
+  expect ran.exit_code == 0 and ran.stderr == ""
+  expect ran.stdout.contains("\nann (offline)\n") and ran.stdout.contains("\nbob\n  Crashed\n")
+  expect ran.stdout.ends_with("""
+
+    office, ann, bob
+      COLUMN    CARD    KEY   LENGTH
+      todo      test    f          1
+                design  k          1
+                docs    k.r1       4
+                ship    u          1
+      done
+      unsorted  build   k.n1       4  from deleted column review
+      Keys: longest 4, mean 2.2, shortened 1 time
+      Lost moves:
+        test: ann's move to done at 4.002s lost to bob's move to todo at 4.003s
+
+    """)
 }
 
-test "a show step prints the screens while they differ, and they agree at the end" with scenarios {
-  with_tool(() => {
-    ran = run_command("run train.txt")
-    expect ran.exit_code == 0 and ran.stderr == ""
-    expect ran.stdout.contains("\nann (offline)\n") and ran.stdout.contains("\nbob\n  Crashed\n")
-    expect ran.stdout.ends_with("""
+test "a mistake in a script is reported with its line" {
+  expect run_tool("run -", input: "devices ann\nbob: crash\n")
+    == CommandResult { exit_code: 1, stderr: "cards: line 2: there's no device bob\n" }
+  expect run_tool("run -", input: "devices ann\n\nann: move a to unsorted\n") == CommandResult {
+    exit_code: 1,
+    stderr: "cards: line 3: ann: there's no card a on this screen\n",
+  }
 
-      office, ann, bob
-        COLUMN    CARD    KEY   LENGTH
-        todo      test    f          1
-                  design  k          1
-                  docs    k.r1       4
-                  ship    u          1
-        done
-        unsorted  build   k.n1       4  from deleted column review
-        Keys: longest 4, mean 2.2, shortened 1 time
-        Lost moves:
-          test: ann's move to done at 4.002s lost to bob's move to todo at 4.003s
-
-      """)
-  })
+  expect run_tool("run -", input: "devices ann\nann: crash\nann: shorten\n")
+    == CommandResult { exit_code: 1, stderr: "cards: line 3: ann: the device has crashed\n" }
 }
 
-test "a mistake in a script is reported with its line" with scenarios {
-  with_tool(() => {
-    expect run_command("run -", input: "devices ann\nbob: crash\n")
-      == CommandResult { exit_code: 1, stderr: "cards: line 2: there's no device bob\n" }
-    expect run_command("run -", input: "devices ann\n\nann: move a to unsorted\n")
-      == CommandResult {
-        exit_code: 1,
-        stderr: "cards: line 3: ann: there's no card a on this screen\n",
-      }
-
-    expect run_command("run -", input: "devices ann\nann: crash\nann: shorten\n")
-      == CommandResult { exit_code: 1, stderr: "cards: line 3: ann: the device has crashed\n" }
-  })
+test "a line may end in a carriage return, even after a comment" {
+  script = "devices ann\nann: add column todo  # first\rann: add card docs to todo\n"
+  ran = run_tool("run -", input: script)
+  expect ran.exit_code == 0 and ran.stdout.contains("\n  todo      docs  n0        2\n")
+  expect run_tool("run -", input: script.replace("\n", "\r")) == ran
 }
 
-test "a line may end in a carriage return, even after a comment" with scenarios {
-  with_tool(() => {
-    script = "devices ann\nann: add column todo  # first\rann: add card docs to todo\n"
-    ran = run_command("run -", input: script)
-    expect ran.exit_code == 0 and ran.stdout.contains("\n  todo      docs  n0        2\n")
-    expect run_command("run -", input: script.replace("\n", "\r")) == ran
-  })
+test "a missing file or an option that's out of range exits with 2" {
+  expect run_tool("run x")
+    == CommandResult { exit_code: 2, stderr: "cards: \"x\": no such file or folder\n" }
+  expect run_tool("run train.txt --loss 100")
+    == CommandResult { exit_code: 2, stderr: "cards: --loss: must be from 0 to 99 (see --help)\n" }
+
+  expect run_tool("run train.txt --max-key 0")
+    == CommandResult { exit_code: 2, stderr: "cards: --max-key: must be at least 1 (see --help)\n" }
+
+  expect run_tool("run train.txt --max-delay=-1s") == CommandResult {
+    exit_code: 2,
+    stderr: "cards: --max-delay has to be a length of time, such as 250ms, 30s or 1h30m (see --help)\n",
+  }
 }
 
-test "a missing file or an option that's out of range exits with 2" with scenarios {
-  with_tool(() => {
-    expect run_command("run x")
-      == CommandResult { exit_code: 2, stderr: "cards: \"x\": no such file or folder\n" }
-    expect run_command("run train.txt --loss 100") == CommandResult {
-      exit_code: 2,
-      stderr: "cards: --loss: must be from 0 to 99 (see --help)\n",
-    }
-
-    expect run_command("run train.txt --max-key 0") == CommandResult {
-      exit_code: 2,
-      stderr: "cards: --max-key: must be at least 1 (see --help)\n",
-    }
-
-    expect run_command("run train.txt --max-delay=-1s") == CommandResult {
-      exit_code: 2,
-      stderr: "cards: --max-delay has to be a length of time, such as 250ms, 30s or 1h30m (see --help)\n",
-    }
-  })
+test "a random day ends with all its devices showing one board" {
+  ran = run_tool("random --devices 4 --cards 5 --steps 40 --seed 3")
+  expect ran.exit_code == 0 and ran.stdout.contains("\noffice, device1, device2, device3\n")
+  expect run_tool("random --devices 0").exit_code == 2
 }
 
-test "a random day ends with all its devices showing one board" with scenarios {
-  with_tool(() => {
-    ran = run_command("random --devices 4 --cards 5 --steps 40 --seed 3")
-    expect ran.exit_code == 0 and ran.stdout.contains("\noffice, device1, device2, device3\n")
-    expect run_command("random --devices 0").exit_code == 2
-  })
+test "--brief shortens every report of both commands" {
+  ran = run_tool("run train.txt --brief")
+  expect ran.exit_code == 0 and ran.stdout.count("== Boards ==\n") == 2
+  expect ran.stdout.ends_with("""
+
+    office, ann, bob
+      todo: test design docs ship
+      done:
+      unsorted: build
+      Lost moves:
+        test: ann's move to done at 4.002s lost to bob's move to todo at 4.003s
+
+    """)
+  expect run_tool("random --brief --devices 2 --cards 5 --steps 0").stdout == """
+    == Boards ==
+
+    office, device1
+      todo: card4
+      doing: card1 card5
+      review: card2
+      done: card3
+      unsorted:
+      Lost moves: none
+
+    """
 }
 
-test "--brief shortens every report of both commands" with scenarios {
-  with_tool(() => {
-    ran = run_command("run train.txt --brief")
-    expect ran.exit_code == 0 and ran.stdout.count("== Boards ==\n") == 2
-    expect ran.stdout.ends_with("""
-
-      office, ann, bob
-        todo: test design docs ship
-        done:
-        unsorted: build
-        Lost moves:
-          test: ann's move to done at 4.002s lost to bob's move to todo at 4.003s
-
-      """)
-    expect run_command("random --brief --devices 2 --cards 5 --steps 0").stdout == """
-      == Boards ==
-
-      office, device1
-        todo: card4
-        doing: card1 card5
-        review: card2
-        done: card3
-        unsorted:
-        Lost moves: none
-
-      """
-  })
-}
-
-test "lists and ranges land in order at their spots" with scenarios {
+test "lists and ranges land in order at their spots" {
   script = """
     devices ann
     ann: add column todo
@@ -125,7 +105,7 @@ test "lists and ranges land in order at their spots" with scenarios {
     ann: drag range p c to todo at bottom
     """
 
-  stdout = """
+  expect output_of(script, "--brief") == """
     == Boards ==
 
     ann
@@ -143,14 +123,9 @@ test "lists and ranges land in order at their spots" with scenarios {
       Lost moves: none
 
     """
-
-  with_tool(() => {
-    expect run_command("run - --brief", input: script) == CommandResult { exit_code: 0, stdout }
-  })
 }
 
-test "lists that are added offline in one gap don't interleave, however keys are shortened"
-    with scenarios {
+test "lists that are added offline in one gap don't interleave, however keys are shortened" {
   script = """
     devices office ann bob
     office: add column todo
@@ -175,7 +150,7 @@ test "lists that are added offline in one gap don't interleave, however keys are
     sync
     """
 
-  stdout = """
+  expect output_of(script, "--brief") == """
     == Boards ==
 
     office, ann, bob
@@ -186,14 +161,9 @@ test "lists that are added offline in one gap don't interleave, however keys are
       Lost moves: none
 
     """
-
-  with_tool(() => {
-    expect run_command("run - --brief", input: script) == CommandResult { exit_code: 0, stdout }
-  })
 }
 
-test "a card that's moved later or deleted leaves a drag, and the rest keep their order"
-    with scenarios {
+test "a card that's moved later or deleted leaves a drag, and the rest keep their order" {
   script = """
     devices office ann bob
     office: add column todo
@@ -215,7 +185,7 @@ test "a card that's moved later or deleted leaves a drag, and the rest keep thei
     sync
     """
 
-  stdout = """
+  expect output_of(script, "--brief {predictable}") == """
     == Boards ==
 
     office, ann, bob
@@ -228,14 +198,9 @@ test "a card that's moved later or deleted leaves a drag, and the rest keep thei
         b: ann's move to doing at 1s lost to bob's deletion at 11.003s
 
     """
-
-  with_tool(() => {
-    expect run_command("run - --brief --loss 0 --max-delay 0s --max-key 1000", input: script)
-      == CommandResult { exit_code: 0, stdout }
-  })
 }
 
-test "two drags compete card by card" with scenarios {
+test "two drags compete card by card" {
   script = """
     devices office ann bob
     office: add column todo
@@ -255,7 +220,7 @@ test "two drags compete card by card" with scenarios {
     sync
     """
 
-  stdout = """
+  expect output_of(script, "--brief {predictable}") == """
     == Boards ==
 
     office, ann, bob
@@ -268,14 +233,9 @@ test "two drags compete card by card" with scenarios {
         b: ann's move to doing at 1s lost to bob's move to done at 1.001s
 
     """
-
-  with_tool(() => {
-    expect run_command("run - --brief --loss 0 --max-delay 0s --max-key 1000", input: script)
-      == CommandResult { exit_code: 0, stdout }
-  })
 }
 
-test "a drag survives a crash, falls back together and is dragged out again" with scenarios {
+test "a drag survives a crash, falls back together and is dragged out again" {
   script = """
     devices office ann
     office: add column todo
@@ -298,7 +258,7 @@ test "a drag survives a crash, falls back together and is dragged out again" wit
     sync
     """
 
-  stdout = """
+  expect output_of(script, "--brief --loss 50") == """
     == Boards ==
 
     office, ann
@@ -315,14 +275,9 @@ test "a drag survives a crash, falls back together and is dragged out again" wit
       Lost moves: none
 
     """
-
-  with_tool(() => {
-    expect run_command("run - --brief --loss 50", input: script)
-      == CommandResult { exit_code: 0, stdout }
-  })
 }
 
-test "a card that's put in a range meanwhile isn't taken along" with scenarios {
+test "a card that's put in a range meanwhile isn't taken along" {
   script = """
     devices office ann
     office: add column todo
@@ -340,7 +295,7 @@ test "a card that's put in a range meanwhile isn't taken along" with scenarios {
     sync
     """
 
-  stdout = """
+  expect output_of(script, "--brief") == """
     == Boards ==
 
     office, ann
@@ -349,10 +304,6 @@ test "a card that's put in a range meanwhile isn't taken along" with scenarios {
       Lost moves: none
 
     """
-
-  with_tool(() => {
-    expect run_command("run - --brief", input: script) == CommandResult { exit_code: 0, stdout }
-  })
 }
 
 fn refusal_of(line: Str) -> Text {
@@ -364,27 +315,23 @@ fn refusal_of(line: Str) -> Text {
     ann: {line}
     """
 
-  ran = run_command("run - --brief", input: script)
+  ran = run_tool("run - --brief", input: script)
   expect ran.exit_code == 1 and ran.stdout == ""
   ran.stderr.strip_prefix("cards: line 5: ann: ")?.trim() else ran.stderr
 }
 
-test "a refused drag is reported with its line, and the card or column at fault" with scenarios {
-  with_tool(() => {
-    expect refusal_of("drag range alpha gamma to todo after beta")
-      == "the cards can't go after beta, which is one of them"
-    expect refusal_of("add cards one two one to todo") == "one is listed twice"
-    expect refusal_of("drag cards to todo") == "the list has no cards"
-    expect refusal_of("drag range alpha delta to todo")
-      == "alpha and delta are in different columns on this screen"
-    expect refusal_of("drag range gamma alpha to todo") == "gamma is below alpha on this screen"
-    expect refusal_of("drag fallen review to todo")
-      == "no card on this screen has fallen from review"
-  })
+test "a refused drag is reported with its line, and the card or column at fault" {
+  expect refusal_of("drag range alpha gamma to todo after beta")
+    == "the cards can't go after beta, which is one of them"
+  expect refusal_of("add cards one two one to todo") == "one is listed twice"
+  expect refusal_of("drag cards to todo") == "the list has no cards"
+  expect refusal_of("drag range alpha delta to todo")
+    == "alpha and delta are in different columns on this screen"
+  expect refusal_of("drag range gamma alpha to todo") == "gamma is below alpha on this screen"
+  expect refusal_of("drag fallen review to todo") == "no card on this screen has fallen from review"
 }
 
-test "--drags is from 0 to 100, and without it a seed makes the day that it always has"
-    with scenarios {
+test "--drags is from 0 to 100, and without it a seed makes the day that it always has" {
   start = """
     == At 158s: 1,008 packets sent, 202 lost, 7 crashes ==
 
@@ -402,40 +349,28 @@ test "--drags is from 0 to 100, and without it a seed makes the day that it alwa
       Keys: longest 3, mean 2.5, shortened 1 time
     """
 
-  with_tool(() => {
-    day = "random --seed 7 --cards 3 --steps 300 --max-key 4"
-    plain = run_command(day)
-    expect plain.stdout.starts_with(start) and run_command("{day} --drags 0") == plain
+  day = "random --seed 7 --cards 3 --steps 300 --max-key 4"
+  plain = run_tool(day)
+  expect plain.stdout.starts_with(start) and run_tool("{day} --drags 0") == plain
 
-    dragged = run_command("{day} --drags 100")
-    expect dragged.exit_code == 0 and dragged != plain
-    expect run_command("{day} --drags 101") == CommandResult {
-      exit_code: 2,
-      stderr: "cards: --drags: must be from 0 to 100 (see --help)\n",
-    }
-  })
+  dragged = run_tool("{day} --drags 100")
+  expect dragged.exit_code == 0 and dragged != plain
+  expect run_tool("{day} --drags 101") == CommandResult {
+    exit_code: 2,
+    stderr: "cards: --drags: must be from 0 to 100 (see --help)\n",
+  }
 }
 
-// Ann and Bob go offline with the cards a, b and c, and then come these lines. Returns the reports.
-fn after_parting(lines: Str, options: Str = "--loss 0 --max-delay 0s --max-key 1000") -> Text {
-  script = """
-    devices office ann bob
-    office: add column todo
-    office: add column doing
-    office: add column done
-    office: add cards a b c to todo
-    sync
-    ann: offline
-    bob: offline
-    {lines}
-    """
+// Ann and Bob go offline with the cards a, b and c in todo.
+const parting: Text = """
+  {synced_team(["todo", "doing", "done"], "a b c")}
+  ann: offline
+  bob: offline
+  """
 
-  ran = run_command("run - --brief {options}", input: script)
-  expect ran.exit_code == 0 and ran.stderr == ""
-  ran.stdout
-}
-
-const ann_loses_a: Str = """
+// They both move a, and come back. Her move loses to his.
+const ann_loses_a: Text = """
+  {parting}
   ann: move a to doing
   bob: move a to done
   ann: online
@@ -443,30 +378,39 @@ const ann_loses_a: Str = """
   wait 10s
   """
 
-const a_is_done: Str = "todo: b c\n  doing:\n  done: a\n  unsorted:"
+test "a clearing empties every device's list" {
+  script = """
+    {ann_loses_a}
+    show
+    ann: clear lost moves
+    sync
+    """
 
-test "a clearing empties every device's list" with scenarios {
-  with_tool(() => {
-    expect after_parting("{ann_loses_a}\nshow\nann: clear lost moves\nsync") == """
-      == Boards ==
+  expect output_of(script, "--brief {predictable}") == """
+    == Boards ==
 
-      office, ann, bob
-        {a_is_done}
-        Lost moves:
-          a: ann's move to doing at 1s lost to bob's move to done at 1.001s
+    office, ann, bob
+      todo: b c
+      doing:
+      done: a
+      unsorted:
+      Lost moves:
+        a: ann's move to doing at 1s lost to bob's move to done at 1.001s
 
-      == Boards ==
+    == Boards ==
 
-      office, ann, bob
-        {a_is_done}
-        Lost moves: none
+    office, ann, bob
+      todo: b c
+      doing:
+      done: a
+      unsorted:
+      Lost moves: none
 
-      """
-  })
+    """
 }
 
-test "a clearing that's made offline survives a crash, and spreads later" with scenarios {
-  lines = """
+test "a clearing that's made offline survives a crash, and spreads later" {
+  script = """
     {ann_loses_a}
     bob: offline
     bob: clear lost moves
@@ -479,31 +423,38 @@ test "a clearing that's made offline survives a crash, and spreads later" with s
     sync
     """
 
-  with_tool(() => {
-    expect after_parting(lines) == """
-      == Boards ==
+  expect output_of(script, "--brief {predictable}") == """
+    == Boards ==
 
-      office, ann
-        {a_is_done}
-        Lost moves:
-          a: ann's move to doing at 1s lost to bob's move to done at 1.001s
+    office, ann
+      todo: b c
+      doing:
+      done: a
+      unsorted:
+      Lost moves:
+        a: ann's move to doing at 1s lost to bob's move to done at 1.001s
 
-      bob (offline)
-        {a_is_done}
-        Lost moves: none
+    bob (offline)
+      todo: b c
+      doing:
+      done: a
+      unsorted:
+      Lost moves: none
 
-      == Boards ==
+    == Boards ==
 
-      office, ann, bob
-        {a_is_done}
-        Lost moves: none
+    office, ann, bob
+      todo: b c
+      doing:
+      done: a
+      unsorted:
+      Lost moves: none
 
-      """
-  })
+    """
 }
 
-test "a clearing takes 1 ms, and a card's later losses are listed" with scenarios {
-  lines = """
+test "a clearing takes 1 ms, and a card's later losses are listed" {
+  script = """
     {ann_loses_a}
     office: clear lost moves
     wait 10s
@@ -516,24 +467,23 @@ test "a clearing takes 1 ms, and a card's later losses are listed" with scenario
     sync
     """
 
-  with_tool(() => {
-    expect after_parting(lines) == """
-      == Boards ==
+  expect output_of(script, "--brief {predictable}") == """
+    == Boards ==
 
-      office, ann, bob
-        todo: a b c
-        doing:
-        done:
-        unsorted:
-        Lost moves:
-          a: bob's move to doing at 21.003s lost to ann's move to todo at 21.004s
+    office, ann, bob
+      todo: a b c
+      doing:
+      done:
+      unsorted:
+      Lost moves:
+        a: bob's move to doing at 21.003s lost to ann's move to todo at 21.004s
 
-      """
-  })
+    """
 }
 
-test "two devices clear a drag's losses at once" with scenarios {
-  lines = """
+test "two devices clear a drag's losses at once" {
+  script = """
+    {parting}
     ann: drag cards c b a to doing
     bob: move c to done
     bob: delete card a
@@ -550,29 +500,32 @@ test "two devices clear a drag's losses at once" with scenarios {
     sync
     """
 
-  columns = "todo:\n  doing: b\n  done: c\n  unsorted:"
-  with_tool(() => {
-    expect after_parting(lines) == """
-      == Boards ==
+  expect output_of(script, "--brief {predictable}") == """
+    == Boards ==
 
-      office, ann, bob
-        {columns}
-        Lost moves:
-          c: ann's move to doing at 1s lost to bob's move to done at 1.001s
-          a: ann's move to doing at 1s lost to bob's deletion at 1.002s
+    office, ann, bob
+      todo:
+      doing: b
+      done: c
+      unsorted:
+      Lost moves:
+        c: ann's move to doing at 1s lost to bob's move to done at 1.001s
+        a: ann's move to doing at 1s lost to bob's deletion at 1.002s
 
-      == Boards ==
+    == Boards ==
 
-      office, ann, bob
-        {columns}
-        Lost moves: none
+    office, ann, bob
+      todo:
+      doing: b
+      done: c
+      unsorted:
+      Lost moves: none
 
-      """
-  })
+    """
 }
 
-test "a device that was down gets a clearing from one that didn't make it" with scenarios {
-  lines = """
+test "a device that was down gets a clearing from one that didn't make it" {
+  script = """
     {ann_loses_a}
     sync
     office: crash
@@ -583,23 +536,25 @@ test "a device that was down gets a clearing from one that didn't make it" with 
     sync
     """
 
-  with_tool(() => {
-    expect after_parting(lines, "--loss 60 --max-delay 3s") == """
-      == Boards ==
+  expect output_of(script, "--brief --loss 60 --max-delay 3s") == """
+    == Boards ==
 
-      office, bob
-        {a_is_done}
-        Lost moves: none
+    office, bob
+      todo: b c
+      doing:
+      done: a
+      unsorted:
+      Lost moves: none
 
-      ann
-        Crashed
+    ann
+      Crashed
 
-      """
-  })
+    """
 }
 
-test "a move from before a clearing doesn't vanish if no screen had listed it" with scenarios {
-  lines = """
+test "a move from before a clearing doesn't vanish if no screen had listed it" {
+  script = """
+    {parting}
     ann: move a to doing
     bob: move a to done
     office: clear lost moves
@@ -610,48 +565,34 @@ test "a move from before a clearing doesn't vanish if no screen had listed it" w
     sync
     """
 
-  with_tool(() => {
-    expect after_parting(lines) == """
-      == Boards ==
+  expect output_of(script, "--brief {predictable}") == """
+    == Boards ==
 
-      office, ann, bob
-        {a_is_done}
-        Lost moves:
-          a: ann's move to doing at 1s lost to bob's move to done at 1.001s
+    office, ann, bob
+      todo: b c
+      doing:
+      done: a
+      unsorted:
+      Lost moves:
+        a: ann's move to doing at 1s lost to bob's move to done at 1.001s
 
-      """
-  })
+    """
 }
 
-test "an empty list can be cleared, but not on a crashed device" with scenarios {
+test "an empty list can be cleared, but not on a crashed device" {
   clear = "ann: clear lost moves\n"
   stdout = "== Boards ==\n\nann\n  unsorted:\n  Lost moves: none\n"
-  with_tool(() => {
-    expect run_command("run - --brief", input: "devices ann\n{clear}{clear}")
-      == CommandResult { exit_code: 0, stdout }
-    expect run_command("run -", input: "devices office ann\nann: crash\n{clear}")
-      == CommandResult { exit_code: 1, stderr: "cards: line 3: ann: the device has crashed\n" }
-  })
+  expect run_tool("run - --brief", input: "devices ann\n{clear}{clear}")
+    == CommandResult { exit_code: 0, stdout }
+  expect run_tool("run -", input: "devices office ann\nann: crash\n{clear}")
+    == CommandResult { exit_code: 1, stderr: "cards: line 3: ann: the device has crashed\n" }
 }
 
-// All three devices show todo[a b] done[], and then come these lines. Returns the reports.
-fn after_two_cards(lines: Str) -> Text {
+const two_cards: Text = synced_team(["todo", "done"], "a b")
+
+test "a move that lost to another says who deleted its card, and when" {
   script = """
-    devices office ann bob
-    office: add column todo
-    office: add column done
-    office: add cards a b to todo
-    sync
-    {lines}
-    """
-
-  ran = run_command("run - --brief --loss 0 --max-delay 0s --max-key 1000", input: script)
-  expect ran.exit_code == 0 and ran.stderr == ""
-  ran.stdout
-}
-
-test "a move that lost to another says who deleted its card, and when" with scenarios {
-  lines = """
+    {two_cards}
     ann: offline
     bob: add card notes to todo
     ann: add card notes to done
@@ -660,23 +601,22 @@ test "a move that lost to another says who deleted its card, and when" with scen
     sync
     """
 
-  with_tool(() => {
-    expect after_two_cards(lines) == """
-      == Boards ==
+  expect output_of(script, "--brief {predictable}") == """
+    == Boards ==
 
-      office, ann, bob
-        todo: a b
-        done:
-        unsorted:
-        Lost moves:
-          notes: bob's move to todo at 1s lost to ann's move to done at 1.001s (card deleted by ann at 1.002s)
+    office, ann, bob
+      todo: a b
+      done:
+      unsorted:
+      Lost moves:
+        notes: bob's move to todo at 1s lost to ann's move to done at 1.001s (card deleted by ann at 1.002s)
 
-      """
-  })
+    """
 }
 
-test "a lost move only names a deletion once its screen has heard of it" with scenarios {
-  lines = """
+test "a lost move only names a deletion once its screen has heard of it" {
+  script = """
+    {two_cards}
     ann: offline
     ann: move a to done
     bob: move a to todo
@@ -690,40 +630,38 @@ test "a lost move only names a deletion once its screen has heard of it" with sc
     sync
     """
 
-  loss = "a: ann's move to done at 1s lost to bob's move to todo at 1.001s"
-  with_tool(() => {
-    expect after_two_cards(lines) == """
-      == Boards ==
+  expect output_of(script, "--brief {predictable}") == """
+    == Boards ==
 
-      office, bob
-        todo: b
-        done:
-        unsorted:
-        Lost moves:
-          {loss} (card deleted by office at 11.002s)
+    office, bob
+      todo: b
+      done:
+      unsorted:
+      Lost moves:
+        a: ann's move to done at 1s lost to bob's move to todo at 1.001s (card deleted by office at 11.002s)
 
-      ann (offline)
-        todo: b a
-        done:
-        unsorted:
-        Lost moves:
-          {loss}
+    ann (offline)
+      todo: b a
+      done:
+      unsorted:
+      Lost moves:
+        a: ann's move to done at 1s lost to bob's move to todo at 1.001s
 
-      == Boards ==
+    == Boards ==
 
-      office, ann, bob
-        todo: b
-        done:
-        unsorted:
-        Lost moves:
-          {loss} (card deleted by office at 11.002s)
+    office, ann, bob
+      todo: b
+      done:
+      unsorted:
+      Lost moves:
+        a: ann's move to done at 1s lost to bob's move to todo at 1.001s (card deleted by office at 11.002s)
 
-      """
-  })
+    """
 }
 
-test "a deletion from before both moves is named, but only once on a line" with scenarios {
-  lines = """
+test "a deletion from before both moves is named, but only once on a line" {
+  script = """
+    {two_cards}
     ann: offline
     bob: offline
     office: delete card a
@@ -734,24 +672,23 @@ test "a deletion from before both moves is named, but only once on a line" with 
     sync
     """
 
-  with_tool(() => {
-    expect after_two_cards(lines) == """
-      == Boards ==
+  expect output_of(script, "--brief {predictable}") == """
+    == Boards ==
 
-      office, ann, bob
-        todo: b
-        done:
-        unsorted:
-        Lost moves:
-          a: ann's move to done at 1.001s lost to bob's move to todo at 1.002s (card deleted by office at 1s)
-          a: bob's move to todo at 1.002s lost to office's deletion at 1s
+    office, ann, bob
+      todo: b
+      done:
+      unsorted:
+      Lost moves:
+        a: ann's move to done at 1.001s lost to bob's move to todo at 1.002s (card deleted by office at 1s)
+        a: bob's move to todo at 1.002s lost to office's deletion at 1s
 
-      """
-  })
+    """
 }
 
-test "of two deletions the first is named, even if it arrives last" with scenarios {
-  lines = """
+test "of two deletions the first is named, even if it arrives last" {
+  script = """
+    {two_cards}
     office: offline
     ann: offline
     ann: move a to done
@@ -765,35 +702,37 @@ test "of two deletions the first is named, even if it arrives last" with scenari
     sync
     """
 
-  columns = "todo: b\n  done:\n  unsorted:"
-  loss = "a: ann's move to done at 1s lost to bob's move to todo at 1.001s"
-  with_tool(() => {
-    expect after_two_cards(lines) == """
-      == Boards ==
+  expect output_of(script, "--brief {predictable}") == """
+    == Boards ==
 
-      office (offline)
-        {columns}
-        Lost moves: none
+    office (offline)
+      todo: b
+      done:
+      unsorted:
+      Lost moves: none
 
-      ann, bob
-        {columns}
-        Lost moves:
-          {loss} (card deleted by bob at 1.003s)
+    ann, bob
+      todo: b
+      done:
+      unsorted:
+      Lost moves:
+        a: ann's move to done at 1s lost to bob's move to todo at 1.001s (card deleted by bob at 1.003s)
 
-      == Boards ==
+    == Boards ==
 
-      office, ann, bob
-        {columns}
-        Lost moves:
-          {loss} (card deleted by office at 1.002s)
+    office, ann, bob
+      todo: b
+      done:
+      unsorted:
+      Lost moves:
+        a: ann's move to done at 1s lost to bob's move to todo at 1.001s (card deleted by office at 1.002s)
 
-      """
-  })
+    """
 }
 
-test "a drag's deleted card is told from its fallen one, and a deletion undoes no clearing"
-    with scenarios {
-  lines = """
+test "a drag's deleted card is told from its fallen one, and a deletion undoes no clearing" {
+  script = """
+    {two_cards}
     ann: offline
     ann: drag cards b a to done
     bob: drag cards a b to todo
@@ -807,29 +746,27 @@ test "a drag's deleted card is told from its fallen one, and a deletion undoes n
     sync
     """
 
-  with_tool(() => {
-    expect after_two_cards(lines) == """
-      == Boards ==
+  expect output_of(script, "--brief {predictable}") == """
+    == Boards ==
 
-      office, ann, bob
-        done:
-        unsorted: a
-        Lost moves:
-          b: ann's move to done at 1s lost to bob's move to todo at 1.001s (card deleted by bob at 1.002s)
-          a: ann's move to done at 1s lost to bob's move to todo at 1.001s
+    office, ann, bob
+      done:
+      unsorted: a
+      Lost moves:
+        b: ann's move to done at 1s lost to bob's move to todo at 1.001s (card deleted by bob at 1.002s)
+        a: ann's move to done at 1s lost to bob's move to todo at 1.001s
 
-      == Boards ==
+    == Boards ==
 
-      office, ann, bob
-        done:
-        unsorted:
-        Lost moves: none
+    office, ann, bob
+      done:
+      unsorted:
+      Lost moves: none
 
-      """
-  })
+    """
 }
 
-test "the full report names a lost move's deletion too" with scenarios {
+test "the full report names a lost move's deletion too" {
   script = """
     devices office ann
     office: add card a to unsorted
@@ -842,7 +779,7 @@ test "the full report names a lost move's deletion too" with scenarios {
     wait 10s
     """
 
-  stdout = """
+  expect output_of(script, predictable) == """
     == At 11.003s: 25 packets sent, 0 lost, 0 crashes ==
 
     office, ann
@@ -853,15 +790,9 @@ test "the full report names a lost move's deletion too" with scenarios {
         a: ann's move to unsorted at 1s lost to office's move to unsorted at 1.001s (card deleted by office at 1.002s)
 
     """
-
-  with_tool(() => {
-    expect run_command("run - --loss 0 --max-delay 0s --max-key 1000", input: script)
-      == CommandResult { exit_code: 0, stdout }
-  })
 }
 
-test "a long wait counts every packet, and keys that grew during a crash are shortened after it"
-    with scenarios {
+test "a long wait counts every packet, and keys that grew during a crash are shortened after it" {
   script = """
     devices office ann
     office: add card a to unsorted
@@ -875,7 +806,7 @@ test "a long wait counts every packet, and keys that grew during a crash are sho
     wait 1h
     """
 
-  stdout = """
+  expect output_of(script, "--loss 0 --max-delay 0s --max-key 1") == """
     == At 7202.001s: 10,808 packets sent, 0 lost, 1 crash ==
 
     office
@@ -898,9 +829,4 @@ test "a long wait counts every packet, and keys that grew during a crash are sho
       Lost moves: none
 
     """
-
-  with_tool(() => {
-    expect run_command("run - --loss 0 --max-delay 0s --max-key 1", input: script)
-      == CommandResult { exit_code: 0, stdout }
-  })
 }
