@@ -37,6 +37,49 @@ test "a mistake in a script is reported with its line" {
     == CommandResult { exit_code: 1, stderr: "cards: line 3: ann: the device has crashed\n" }
 }
 
+test "what was shown before a mistake is still printed" {
+  script = """
+    devices office ann
+    office: crash
+    show
+    ann: shorten
+    show
+    """
+
+  ran = run_tool("run - --brief", input: script)
+  expect ran.exit_code == 1
+  expect ran.stderr == "cards: line 4: ann: only the first device shortens keys\n"
+  expect ran.stdout == """
+    == Boards ==
+
+    office
+      Crashed
+
+    ann
+      unsorted:
+      Lost moves: none
+
+
+    """
+}
+
+test "a mistake's line is counted through mixed line endings, and a name may have a #" {
+  script = "devices ann\r\nann: add card a#1 to unsorted  # a comment\rshow\r\n"
+    + "ann: delete card a#1\rann: add card a#1 to unsorted\n"
+  ran = run_tool("run - --brief", input: script)
+  expect ran.exit_code == 1
+  expect ran.stderr == "cards: line 5: ann: the name a#1 has been used already\n"
+  expect ran.stdout == """
+    == Boards ==
+
+    ann
+      unsorted: a#1
+      Lost moves: none
+
+
+    """
+}
+
 test "a line may end in a carriage return, even after a comment" {
   script = "devices ann\nann: add column todo  # first\rann: add card docs to todo\n"
   ran = run_tool("run -", input: script)
@@ -47,7 +90,7 @@ test "a line may end in a carriage return, even after a comment" {
 test "a missing file or an option that's out of range exits with 2" {
   expect run_tool("run x")
     == CommandResult { exit_code: 2, stderr: "cards: \"x\": no such file or folder\n" }
-  expect run_tool("run train.txt --loss 100")
+  expect run_tool("{each("run train.txt", "random")} --loss 100")
     == CommandResult { exit_code: 2, stderr: "cards: --loss: must be from 0 to 99 (see --help)\n" }
 
   expect run_tool("run train.txt --max-key 0")

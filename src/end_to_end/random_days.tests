@@ -39,3 +39,37 @@ test "--drags is from 0 to 100, and without it a seed makes the day that it alwa
     stderr: "cards: --drags: must be from 0 to 100 (see --help)\n",
   }
 }
+
+test "with drags too, a seed makes the day that it always has" {
+  ran = run_tool("random --seed 5 --devices 3 --cards 5 --steps 60 --drags 30 --max-key 12")
+  expect ran.exit_code == 0 and ran.stderr == ""
+  expect ran.stdout == """
+    == At 33s: 280 packets sent, 63 lost, 1 crash ==
+
+    office, device1, device2
+      COLUMN    CARD   KEY           LENGTH
+      doing     card3  w1t:f1             6
+                card2  w1t:i1             6
+                card4  w1t:k1             6
+                card1  w1t:u1             6
+      review
+      column1   card5  g0                 2
+                card6  n0bb:o0bf:i0      12
+                card7  n0bb:o0bf:q0      12
+      column2
+      column3
+      unsorted
+      Keys: longest 12, mean 7.1, shortened 0 times
+      Lost moves:
+        card3: office's move to review at 7.649s lost to device2's move to todo at 8.831s
+        card3: office's move to review at 12.744s lost to device2's move to doing at 13.566s
+        card5: device2's move to review at 15.677s lost to device1's move to review at 16.514s
+        card1: device1's move to review at 20.27s lost to device2's move to doing at 20.519s
+        card3: device1's move to review at 23.704s lost to office's move to doing at 25.868s
+        card1: device1's move to review at 23.704s lost to office's move to doing at 25.868s
+        card5: device1's move to review at 24.954s lost to office's move to review at 25.01s
+        card1: office's move to doing at 27.621s lost to device1's move to doing at 30.128s
+        card5: device1's move to doing at 30.128s lost to office's move to column1 at 30.742s
+
+    """
+}

@@ -1,6 +1,6 @@
 // Long waits and crashes. test/waits.sh has what a wait may cost.
 import server/scenarios
-import ./tool { output_of }
+import ./tool { output_of, predictable }
 
 with scenarios
 
@@ -38,6 +38,45 @@ test "a long wait counts every packet, and keys that grew during a crash are sho
       unsorted  a     i         1
                 b     q         1
       Keys: longest 1, mean 1.0, shortened 2 times
+      Lost moves: none
+
+    """
+}
+
+test "a restart loses what was just heard but not what was done, until the device asks again" {
+  script = """
+    devices office ann
+    ann: add card mine to unsorted
+    office: add card theirs to unsorted
+    show
+    ann: offline
+    ann: restart
+    show
+    ann: online
+    sync
+    """
+
+  expect output_of(script, "--brief {predictable}") == """
+    == Boards ==
+
+    office, ann
+      unsorted: mine theirs
+      Lost moves: none
+
+    == Boards ==
+
+    office
+      unsorted: mine theirs
+      Lost moves: none
+
+    ann (offline)
+      unsorted: mine
+      Lost moves: none
+
+    == Boards ==
+
+    office, ann
+      unsorted: mine theirs
       Lost moves: none
 
     """
