@@ -1,13 +1,10 @@
+import ./helpers { outline }
 import ./sort_keys { key_text }
 
 fn at(seconds: Int) -> Stamp { Stamp { time: seconds * 1s, device: 0, number: 0 } }
 
 fn Board.put(edit self, card: Str, column: Str, key: Str, seconds: Int, epoch: Size = 0) {
   @place(Move { card, column, key: copy key.bytes, epoch }, at(seconds))
-}
-
-fn Board.outline(self) -> Text {
-  @view().map(column => "{column.name}[{column.cards.join(" ")}]").join(" ")
 }
 
 fn example() -> Board {
@@ -20,21 +17,21 @@ fn example() -> Board {
 }
 
 test "columns are shown oldest first, and cards by their keys" {
-  expect example().outline() == "todo[a b] done[] unsorted[]"
+  expect outline(example()) == "todo[a b] done[] unsorted[]"
 }
 
 test "the later move wins, even if it arrives first" {
   var board = example()
   board.put("a", "done", "g1", 9)
   board.put("a", "todo", "x2", 8)
-  expect board.outline() == "todo[b] done[a] unsorted[]"
+  expect outline(board) == "todo[b] done[a] unsorted[]"
 }
 
 test "a deleted card stays deleted" {
   var board = example()
   board.delete_card("a")
   board.put("a", "done", "g1", 9)
-  expect board.outline() == "todo[b] done[] unsorted[]"
+  expect outline(board) == "todo[b] done[] unsorted[]"
 }
 
 test "cards that were in a deleted column, or are moved into it later, fall back" {
@@ -42,7 +39,7 @@ test "cards that were in a deleted column, or are moved into it later, fall back
   board.delete_column("todo")
   board.add_column("todo", at(8))
   board.put("c", "todo", "r1", 9)
-  expect board.outline() == "done[] unsorted[a c b]"
+  expect outline(board) == "done[] unsorted[a c b]"
 }
 
 test "the fallback column can't be deleted or doubled" {
@@ -50,7 +47,7 @@ test "the fallback column can't be deleted or doubled" {
   board.add_column(fallback, at(5))
   board.delete_column(fallback)
   board.put("a", fallback, "g1", 9)
-  expect board.outline() == "todo[b] done[] unsorted[a]"
+  expect outline(board) == "todo[b] done[] unsorted[a]"
 }
 
 fn Board.key_of(self, card: Str) -> Text { key_text(@cards[card].key) }
@@ -59,7 +56,7 @@ test "shortening gives every card a short key" {
   var board = example()
   board.put("c", "todo", "n0n0n0n1", 5)
   board.shorten(Frozen.of(board.fresh_keys()))
-  expect board.outline() == "todo[a c b] done[] unsorted[]"
+  expect outline(board) == "todo[a c b] done[] unsorted[]"
   expect ["a", "c", "b"].map(card => board.key_of(card)) == ["g", "m", "s"]
 }
 
@@ -73,7 +70,7 @@ test "a move that's two shortenings late gets the key that it would have got on 
   }
 
   late.put("c", "todo", "r1", 5)
-  expect late.outline() == "todo[a c b] done[] unsorted[]"
+  expect outline(late) == "todo[a c b] done[] unsorted[]"
   expect late.key_of("c") == "i.i.r1" and late == on_time
 }
 
@@ -81,7 +78,7 @@ test "a move under the new keys isn't translated again" {
   var board = example()
   board.shorten(Frozen.of(board.fresh_keys()))
   board.put("c", "todo", "m1", 5, epoch: 1)
-  expect board.key_of("c") == "m1" and board.outline() == "todo[a c b] done[] unsorted[]"
+  expect board.key_of("c") == "m1" and outline(board) == "todo[a c b] done[] unsorted[]"
 }
 
 test "each of a change's moves wins or loses by itself" {
@@ -91,5 +88,5 @@ test "each of a change's moves wins or loses by itself" {
   moves =
     ["d", "a", "b", "c"].map(card => Move { card, column: "done", key: copy card.bytes, epoch: 0 })
   board.place_all(moves, at(8))
-  expect board.outline() == "todo[a] done[c d] unsorted[]"
+  expect outline(board) == "todo[a] done[c d] unsorted[]"
 }

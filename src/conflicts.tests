@@ -50,7 +50,7 @@ test "a move loses to a deletion that didn't see it, even an earlier one" {
   ann.act(:delete_card("a"), 1s)
   bob.act(move("a", "done"), 2s)
   catch_up(edit bob, ann)
-  expect losses(bob) == [(2s, 1s)] and outline(bob) == "todo[b c] done[] unsorted[]"
+  expect losses(bob) == [(2s, 1s)] and outline(bob.board) == "todo[b c] done[] unsorted[]"
 }
 
 test "two devices that add the same name have made competing moves of one card" {
@@ -58,7 +58,7 @@ test "two devices that add the same name have made competing moves of one card" 
   ann.act(add("d", "todo"), 1s)
   bob.act(add("d", "done"), 2s)
   catch_up(edit ann, bob)
-  expect losses(ann) == [(1s, 2s)] and outline(ann) == "todo[a b c] done[d] unsorted[]"
+  expect losses(ann) == [(1s, 2s)] and outline(ann.board) == "todo[a b c] done[d] unsorted[]"
 }
 
 test "each card of a drag loses by itself, and is listed in the drag's order" {
@@ -68,7 +68,7 @@ test "each card of a drag loses by itself, and is listed in the drag's order" {
   bob.act(move("c", "todo"), 3s)
   catch_up(edit bob, ann)
   expect lost_moves(bob.journal).map(lost => lost.move.card) == ["c", "b"]
-  expect losses(bob) == [(1s, 3s), (1s, 2s)] and outline(bob) == "todo[c] done[a] unsorted[]"
+  expect losses(bob) == [(1s, 3s), (1s, 2s)] and outline(bob.board) == "todo[c] done[a] unsorted[]"
 }
 
 test "moving one card of a drag replaces only that card's move" {

@@ -1,10 +1,9 @@
+import ./helpers { key, limit }
 import ./sort_keys { key_text }
-
-fn key(text: Str) -> SortKey? { SortKey.of(copy text.bytes) }
 
 // An empty text stands for no limit.
 fn label_text(low: Str, high: Str, device: Size, number: Size) -> Text {
-  key_text(label_between(key(low), key(high), device, number))
+  key_text(label_between(limit(low), limit(high), device, number))
 }
 
 test label_text {

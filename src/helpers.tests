@@ -1,10 +1,20 @@
 // Shared by the tests of several modules.
 import random
 import ./actions { Action, Drag, Drop }
-import ./boards { Column }
+import ./boards { Board, Column }
 import ./drops { Spot }
+import ./network { Conditions, Delay, LossPercent }
 import ./replicas { Replica }
 import ./selections { Selection }
+import ./simulation { Settings, Simulation }
+import ./sort_keys { SortKey }
+
+pub fn key(text: Str) -> SortKey { copy text.bytes }
+
+// One end of a gap. An empty text stands for no limit.
+pub fn limit(text: Str) -> SortKey? {
+  if text.is_empty() { none } else { key(text) }
+}
 
 pub fn add(card: Str, column: Str, spot: Spot = :bottom) -> Action {
   :add_card(Drop { card, column, spot })
@@ -18,8 +28,8 @@ pub fn drag(selection: Selection, column: Str, spot: Spot = :bottom) -> Action {
   :drag(Drag { selection, column, spot })
 }
 
-pub fn outline(replica: Replica) -> Text {
-  replica.board.view().map(column => "{column.name}[{column.cards.join(" ")}]").join(" ")
+pub fn outline(board: Board) -> Text {
+  board.view().map(column => "{column.name}[{column.cards.join(" ")}]").join(" ")
 }
 
 pub fn catch_up(edit replica: Replica, source: Replica) {
@@ -34,6 +44,20 @@ pub fn three_replicas() -> (Replica, Replica, Replica) {
   catch_up(edit ann, office)
   catch_up(edit bob, office)
   (office, ann, bob)
+}
+
+// The network is a poor one, unless a test says otherwise.
+pub fn settings(
+  seed: Int,
+  max_key_size: Size = 12,
+  loss: LossPercent = 40,
+  max_delay: Delay = 3s,
+) -> Settings {
+  Settings { seed, conditions: Conditions { loss, max_delay }, max_key_size }
+}
+
+pub fn three_devices(settings: Settings) -> Simulation {
+  Simulation(["office", "ann", "bob"], settings)
 }
 
 fn any_spot(edit rng: random.Rng, column: Column) -> Spot {

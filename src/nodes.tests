@@ -25,17 +25,17 @@ test "a lost announcement is made up for, even by a node that didn't make the ch
   var office = new_node(0), ann = new_node(1), bob = new_node(2)
   _ = bob.hear(office.act(:add_column("todo"), 0s))
   _ = ann.hear(bob.hear(ann.tick(1s)))
-  expect outline(ann.replica) == "todo[] unsorted[]"
+  expect outline(ann.replica.board) == "todo[] unsorted[]"
 }
 
 test "a crash loses what was heard since the last tick, but never what was done" {
   var office = new_node(0), ann = new_node(1)
   _ = ann.hear(office.act(:add_column("todo"), 0s))
-  expect outline(ann.after_crash().replica) == "unsorted[]"
+  expect outline(ann.after_crash().replica.board) == "unsorted[]"
 
   _ = ann.act(add("a", "todo"), 1s)
   _ = ann.hear(office.act(:add_column("done"), 2s))
-  expect outline(ann.after_crash().replica) == "todo[a] unsorted[]"
+  expect outline(ann.after_crash().replica.board) == "todo[a] unsorted[]"
 
   _ = ann.tick(3s)
   expect ann.after_crash().replica == ann.replica

@@ -6,7 +6,7 @@ test "the later of two competing moves wins on both screens" {
   bob.act(move("a", "todo"), 1s)
   catch_up(edit ann, bob)
   catch_up(edit bob, ann)
-  expect outline(ann) == "todo[b c] done[a] unsorted[]" and ann.board == bob.board
+  expect outline(ann.board) == "todo[b c] done[a] unsorted[]" and ann.board == bob.board
 }
 
 test "on a tie, the device that's listed later wins" {
@@ -14,7 +14,7 @@ test "on a tie, the device that's listed later wins" {
   ann.act(move("a", "done"), 1s)
   bob.act(move("a", "todo"), 1s)
   catch_up(edit ann, bob)
-  expect outline(ann) == "todo[b c a] done[] unsorted[]"
+  expect outline(ann.board) == "todo[b c a] done[] unsorted[]"
 }
 
 test "a clock that's far ahead doesn't pin a card" {
@@ -23,7 +23,7 @@ test "a clock that's far ahead doesn't pin a card" {
   catch_up(edit ann, bob)
   ann.act(move("a", "todo"), 1s)
   catch_up(edit bob, ann)
-  expect outline(bob) == "todo[b c a] done[] unsorted[]"
+  expect outline(bob.board) == "todo[b c a] done[] unsorted[]"
 }
 
 test "a change waits for those that it depends on, and is applied once" {
@@ -33,9 +33,9 @@ test "a change waits for those that it depends on, and is applied once" {
   ann.act(move("c", "todo", :after("a")), 2s)
   [shortening, later_move] = ann.changes_since(bob.version) else panic("bob lacks two changes")
   bob.receive(later_move)
-  expect outline(bob) == "todo[a b c] done[] unsorted[]"
+  expect outline(bob.board) == "todo[a b c] done[] unsorted[]"
   for change in [shortening, shortening, later_move, later_move] { bob.receive(change) }
-  expect outline(bob) == "todo[a c b] done[] unsorted[]" and bob.journal == ann.journal
+  expect outline(bob.board) == "todo[a c b] done[] unsorted[]" and bob.journal == ann.journal
 }
 
 test "an offline move keeps its place while fresh keys grow to three letters and shrink again" {
@@ -47,14 +47,14 @@ test "an offline move keeps its place while fresh keys grow to three letters and
 
   var early = copy office
   catch_up(edit early, ann)
-  expect outline(early).starts_with("todo[a c b] done[card0 card1 ")
+  expect outline(early.board).starts_with("todo[a c b] done[card0 card1 ")
 
   for number in 0..700 { office.act(:delete_card("card{number}"), 4s) }
   office.act(:shorten, 5s)
   expect office.board.cards["a"].key.size == 1
 
   catch_up(edit office, ann)
-  expect outline(office) == "todo[a c b] done[] unsorted[]"
+  expect outline(office.board) == "todo[a c b] done[] unsorted[]"
 }
 
 test "an action that makes no sense on this screen is refused" {
@@ -77,16 +77,16 @@ test "a drag adds cards, or takes a list, a range or a deleted column's cards" {
   var (_, ann, _) = three_replicas()
   ann.act(drag(:new_cards(["y", "x"]), "done"), 1s)
   ann.act(drag(:cards(["c", "x", "a"]), "done", :top), 2s)
-  expect outline(ann) == "todo[b] done[c x a y] unsorted[]"
+  expect outline(ann.board) == "todo[b] done[c x a y] unsorted[]"
 
   ann.act(drag(:range("x", "y"), "todo", :after("b")), 3s)
   ann.act(drag(:range("b", "b"), "unsorted"), 4s)
-  expect outline(ann) == "todo[x a y] done[c] unsorted[b]"
+  expect outline(ann.board) == "todo[x a y] done[c] unsorted[b]"
 
   for column in ["todo", "done"] { ann.act(:delete_column(column), 5s) }
   ann.act(:add_column("new"), 6s)
   ann.act(drag(:fallen("todo"), "new"), 7s)
-  expect outline(ann).starts_with("new[x a y] ")
+  expect outline(ann.board).starts_with("new[x a y] ")
 }
 
 test "a drag beats every move that its screen showed, even if its clock is behind" {
@@ -97,7 +97,7 @@ test "a drag beats every move that its screen showed, even if its clock is behin
   catch_up(edit ann, bob)
   ann.act(drag(:cards(["a", "c", "b"]), "unsorted"), 1s)
   catch_up(edit bob, ann)
-  expect outline(bob) == "todo[] done[] unsorted[a c b]"
+  expect outline(bob.board) == "todo[] done[] unsorted[a c b]"
   expect bob.board.cards.all((_, card) => card.stamp.time == 9s)
 }
 

@@ -1,13 +1,9 @@
 import random
 import ./actions { Action }
-import ./helpers { add, any_action, any_drag, move }
-import ./network { Conditions }
-import ./simulation { Event, Settings }
+import ./helpers { add, any_action, any_drag, move, settings, three_devices }
+import ./simulation { Event }
 
-fn perfect_network() -> Simulation {
-  conditions = Conditions { loss: 0, max_delay: 0s }
-  Simulation(["office", "ann", "bob"], Settings { seed: 1, conditions, max_key_size: 12 })
-}
+fn perfect_network() -> Simulation { three_devices(settings(seed: 1, loss: 0, max_delay: 0s)) }
 
 test "devices with the same board share a listing, and a crashed one has none" {
   var simulation = perfect_network()
@@ -113,10 +109,7 @@ fn expect_gone_cards_explained(simulation: Simulation, detail: Detail) {
 test "no screen sends anyone to look for a card that's gone, or calls a live one deleted" (
   seed: Int,
 ) {
-  conditions = Conditions { loss: 40, max_delay: 3s }
-  var rng = random.new(seed)
-  var simulation =
-    Simulation(["office", "ann", "bob"], Settings { seed, conditions, max_key_size: 3 })
+  var simulation = three_devices(settings(seed, max_key_size: 3)), rng = random.new(seed)
   for _ in 0..120 {
     device = rng.below(3)
     if rng.chance(0.1) {

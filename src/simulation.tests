@@ -1,13 +1,8 @@
 import ./boards { Board, MoveId }
 import ./conflicts { lost_move_ids, lost_moves }
-import ./helpers { add, any_action, any_drag, move, outline }
+import ./helpers { add, any_action, any_drag, move, outline, settings, three_devices }
 import ./journals { Change }
 import ./replicas { Replica }
-
-fn three_devices(seed: Int, max_key_size: Size = 12) -> Simulation {
-  conditions = Conditions { loss: 40, max_delay: 3s }
-  Simulation(["office", "ann", "bob"], Settings { seed, conditions, max_key_size })
-}
 
 fn Simulation.replica(self, device: Size) -> read Replica {
   node = @devices[device].node() else panic("the device is running")
@@ -15,23 +10,23 @@ fn Simulation.replica(self, device: Size) -> read Replica {
 }
 
 test "an offline device is cut off until it's back" (seed: Int) {
-  var simulation = three_devices(seed)
+  var simulation = three_devices(settings(seed))
   simulation.trigger(1, :offline)
   simulation.act(1, add("a", "unsorted"))
   simulation.act(2, :add_column("todo"))
   simulation.sync()
-  expect outline(simulation.replica(0)) == "todo[] unsorted[]"
-  expect outline(simulation.replica(1)) == "unsorted[a]"
+  expect outline(simulation.replica(0).board) == "todo[] unsorted[]"
+  expect outline(simulation.replica(1).board) == "unsorted[a]"
 
   simulation.trigger(1, :online)
   simulation.sync()
-  expect outline(simulation.replica(each(0..3))) == "todo[] unsorted[a]"
+  expect outline(simulation.replica(each(0..3)).board) == "todo[] unsorted[a]"
 }
 
 test "moves spread while the designated node is down, and it shortens keys once it's back" (
   seed: Int,
 ) {
-  var simulation = three_devices(seed, max_key_size: 3)
+  var simulation = three_devices(settings(seed, max_key_size: 3))
   simulation.trigger(0, :crash)
   expect simulation.act(0, :shorten) fails IsDown {}
   simulation.act(1, add("a", "unsorted"))
@@ -41,12 +36,12 @@ test "moves spread while the designated node is down, and it shortens keys once 
   }
 
   simulation.sync()
-  expect outline(simulation.replica(2)) == "unsorted[b a]"
+  expect outline(simulation.replica(2).board) == "unsorted[b a]"
   expect simulation.replica(2).board.cards["b"].key.size > 3
 
   simulation.trigger(0, :restart)
   simulation.sync()
-  expect outline(simulation.replica(2)) == "unsorted[b a]"
+  expect outline(simulation.replica(2).board) == "unsorted[b a]"
   expect simulation.replica(2).board.cards.all((_, card) => card.key.size <= 3)
 }
 
@@ -65,7 +60,7 @@ test "whatever is lost, delayed or crashes, every action reaches every device on
   seed: Int,
 ) {
   drag_chance = each(0.0, 0.4)
-  var simulation = three_devices(seed, max_key_size: 3), rng = random.new(seed)
+  var simulation = three_devices(settings(seed, max_key_size: 3)), rng = random.new(seed)
   var made = List<Frozen<Change>>()
   for _ in 0..150 {
     device = rng.below(3)
@@ -114,7 +109,7 @@ fn Simulation.listed(self, device: Size) -> Set<MoveId> {
 test "whatever is lost, delayed or crashes, what a device has cleared never comes back to it" (
   seed: Int,
 ) {
-  var simulation = three_devices(seed, max_key_size: 3), rng = random.new(seed)
+  var simulation = three_devices(settings(seed, max_key_size: 3)), rng = random.new(seed)
   var cleared_by = List.filled(3, Set<MoveId>())
   for _ in 0..200 {
     device = rng.below(3)

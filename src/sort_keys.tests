@@ -1,8 +1,8 @@
-fn key(text: Str) -> SortKey? { SortKey.of(copy text.bytes) }
+import ./helpers { key, limit }
 
 // An empty text stands for no limit.
 fn key_between(low: Str, high: Str, device: Size) -> Text {
-  key_text(between(key(low), key(high), device))
+  key_text(between(limit(low), limit(high), device))
 }
 
 test key_between {

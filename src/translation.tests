@@ -1,6 +1,5 @@
+import ./helpers { key }
 import ./sort_keys { between, key_text }
-
-fn key(text: Str) -> SortKey { copy text.bytes }
 
 fn translate_example(text: Str) -> Text {
   example = Translation(["wzzu1", "g0", "wzzn1", "g0"].map(listed => key(listed)))

@@ -1,12 +1,11 @@
 import ./conflicts { lost_moves }
-import ./helpers { add, three_replicas }
-import ./network { Conditions }
+import ./helpers { add, settings, three_replicas }
 import ./report { report }
 
 type Few = Int where 1 <= it <= 4
 
-fn settings(seed: Int) -> Settings {
-  Settings { seed, conditions: Conditions { loss: 30, max_delay: 2s }, max_key_size: 4 }
+fn Workday.with_seed(self, seed: Int) -> Simulation {
+  @run(settings(seed, max_key_size: 4, loss: 30, max_delay: 2s))
 }
 
 test "a day ends with one board on every device, and no overgrown key" (
@@ -14,7 +13,7 @@ test "a day ends with one board on every device, and no overgrown key" (
   devices: Few,
   cards: Few,
 ) {
-  simulation = Workday { devices, cards, steps: 100, drags: each(0, 50) }.run(settings(seed))
+  simulation = Workday { devices, cards, steps: 100, drags: each(0, 50) }.with_seed(seed)
   office = simulation.devices[0].node() else panic("the office is running")
   expect office.replica.board.cards.all((_, card) => card.key.size <= 4)
   expect simulation.devices.all(device => device.node()?.replica.board == office.replica.board)
@@ -22,8 +21,7 @@ test "a day ends with one board on every device, and no overgrown key" (
 
 // The proofs end at a board's view and its list of lost moves, and people only see the report.
 test "a day's report has every card and lost move once, in order" (seed: Int) {
-  simulation =
-    Workday { devices: 12, cards: 30, steps: 100, drags: each(0, 50) }.run(settings(seed))
+  simulation = Workday { devices: 12, cards: 30, steps: 100, drags: each(0, 50) }.with_seed(seed)
   office = simulation.devices[0].node() else panic("the office is running")
   text = report(simulation)
   (table_rows, some(below)) = text.cut_text("  Keys: ") else panic("a report has key lengths")
@@ -45,8 +43,8 @@ test "a day's report has every card and lost move once, in order" (seed: Int) {
 
 test "a seed repeats its day, which has crashes, shortenings and lost moves" {
   day = Workday { steps: 1000 }
-  text = report(day.run(settings(7)))
-  expect text == report(day.run(settings(7))) and text != report(day.run(settings(8)))
+  text = report(day.with_seed(7))
+  expect text == report(day.with_seed(7)) and text != report(day.with_seed(8))
   expect text.contains(" lost to ")
   expect not text.contains(" 0 crashes") and not text.contains("shortened 0 times")
 }
