@@ -1,7 +1,6 @@
 // Shared by the tests of several modules.
-import random
 import ./actions { Action, Drag, Drop }
-import ./boards { Board, Column }
+import ./boards { Board }
 import ./drops { Spot }
 import ./network { Conditions, Delay, LossPercent }
 import ./replicas { Replica }
@@ -58,50 +57,4 @@ pub fn settings(
 
 pub fn three_devices(settings: Settings) -> Simulation {
   Simulation(["office", "ann", "bob"], settings)
-}
-
-fn any_spot(edit rng: random.Rng, column: Column) -> Spot {
-  match rng.choice(column.cards) {
-    some(above) if rng.chance(0.5) => :after(above)
-    else => if rng.chance(0.5) { :top } else { :bottom }
-  }
-}
-
-// Like `any_action`, it uses few names, and is often refused.
-pub fn any_drag(edit rng: random.Rng, replica: Replica, card_names: Size = 9) -> Action {
-  view = replica.board.view()
-  names: List<Text> = List.filled_by(rng.below(6), _ => "card{rng.below(card_names)}")
-  source = view[rng.below(view.size)]
-  first = rng.choice(source.cards) else "card0"
-  last = if rng.chance(0.9) { rng.choice(source.cards) else "card0" } else { "card1" }
-  selection: Selection = match rng.below(10) {
-    0 => :new_cards(names)
-    1..=2 => :new_cards(names.filter(name => not replica.board.cards.has(name)))
-    3 => :cards(names)
-    4..=5 => :cards(names.filter(name => replica.board.cards.has(name)))
-    6..=8 => :range(first, last)
-    else => :fallen(rng.choice(replica.board.deleted_columns.keys() + [source.name]) else "")
-  }
-
-  column = view[rng.below(view.size)]
-  drag(selection, column.name, any_spot(edit rng, column))
-}
-
-// Uses few names, so that devices often compete for a card or a gap. Many of these are refused.
-pub fn any_action(edit rng: random.Rng, replica: Replica, card_names: Size = 9) -> Action {
-  view = replica.board.view()
-  column = view[rng.below(view.size)]
-  card = "card{rng.below(card_names)}"
-  spot = any_spot(edit rng, column)
-  match rng.below(40) {
-    0 => :delete_card(card)
-    1 => :delete_column(column.name)
-    2..=5 => :add_column("column{rng.below(5)}")
-    6..=14 => :shorten
-    else => if replica.board.cards.has(card) {
-      move(card, column.name, spot)
-    } else {
-      add(card, column.name, spot)
-    }
-  }
 }

@@ -5,8 +5,9 @@ import ./actions { Action, Drag, Drop }
 import ./boards { Column, Stamp }
 import ./conflicts { lost_moves }
 import ./drops { Spot }
-import ./helpers { add, any_action, any_drag, catch_up, drag, move }
+import ./helpers { add, catch_up, drag, move }
 import ./journals { Version }
+import ./random_runs { Mix }
 import ./replicas { Replica }
 
 // An action that a device took. Its id is its place in the model's list. A drag is a drop for each
@@ -309,15 +310,7 @@ fn Clocks.read(self, edit rng: random.Rng, device: Size, step: Int) -> Duration 
 }
 
 // Has random replicas act and gossip, and checks the screen after each step.
-fn Model.run(
-  edit self,
-  edit replicas: List<Replica>,
-  seed: u64,
-  clocks: Clocks,
-  card_names: Size,
-  drag_chance: F64 = 0.0,
-  with_clearings: Bool = false,
-) {
+fn Model.run(edit self, edit replicas: List<Replica>, seed: u64, clocks: Clocks, mix: Mix) {
   var rng = random.new(seed)
   gossip_chance = 0.1 + 0.5 * rng.float()
   for step in 0..120 {
@@ -325,14 +318,7 @@ fn Model.run(
     if rng.chance(gossip_chance) {
       gossip(edit rng, edit replicas, at)
     } else {
-      action: Action = if with_clearings and rng.chance(0.1) {
-        :clear_lost_moves
-      } else if rng.chance(drag_chance) {
-        any_drag(edit rng, replicas[at], card_names)
-      } else {
-        any_action(edit rng, replicas[at], card_names)
-      }
-
+      action = mix.pick(edit rng, replicas[at])
       @act(edit replicas[at], action, clocks.read(edit rng, at, step))
     }
 
@@ -345,7 +331,7 @@ fn Model.run(
 
 test "every screen agrees with the model after every step, whatever the clocks say" (seed: u64) {
   var model = Model {}, replicas = List.filled_by(3, device => Replica(device, 3))
-  model.run(edit replicas, seed, each(Clocks.all), card_names: 9)
+  model.run(edit replicas, seed, each(Clocks.all), Mix {})
 }
 
 // Some of these numbers start or end with others, and so do the keys that they make.
@@ -364,24 +350,24 @@ fn Model.similar_replicas(edit self, card_count: Size) -> List<Replica> {
 test "the model holds with long device numbers, and fresh keys of one or two letters" (seed: u64) {
   var model = Model {}
   var replicas = model.similar_replicas(each(24, 30))
-  model.run(edit replicas, seed, Clocks.all[Int(seed % 4)], card_names: 34)
+  model.run(edit replicas, seed, Clocks.all[Int(seed % 4)], Mix { card_names: 34 })
 }
 
 test "the model holds with drags, whatever the clocks say" (seed: u64) {
   var model = Model {}, replicas = List.filled_by(3, device => Replica(device, 3))
-  model.run(edit replicas, seed, Clocks.all[Int(seed % 4)], card_names: 16, drag_chance: 0.5)
+  model.run(edit replicas, seed, Clocks.all[Int(seed % 4)], Mix { card_names: 16, drags: 0.5 })
 }
 
 test "the model holds with drags and long device numbers" (seed: u64) {
   var model = Model {}
   var replicas = model.similar_replicas(4)
-  model.run(edit replicas, seed, Clocks.all[Int(seed % 4)], card_names: 34, drag_chance: 0.5)
+  model.run(edit replicas, seed, Clocks.all[Int(seed % 4)], Mix { card_names: 34, drags: 0.5 })
 }
 
 test "the model holds with clearings, whatever the clocks say" (seed: u64) {
   var model = Model {}, replicas = List.filled_by(3, device => Replica(device, 3))
   clocks = Clocks.all[Int(seed % 4)]
-  model.run(edit replicas, seed, clocks, card_names: 9, drag_chance: 0.3, with_clearings: true)
+  model.run(edit replicas, seed, clocks, Mix { drags: 0.27, clearings: 0.1 })
 }
 
 // Cards come and go, so a device uses a gap again while others still show what was there before.
@@ -456,7 +442,7 @@ test "replicas agree in the end, whatever their clocks say" (seed: u64) {
   var replicas = List.filled_by(3, device => Replica(device, 3))
   for _ in 0..120 {
     device = rng.below(3)
-    action = any_action(edit rng, replicas[device])
+    action = Mix {}.pick(edit rng, replicas[device])
     replicas[device].act(action, rng.between(-2, 2) * 1s) catch _ {}
     if rng.chance(0.3) { gossip(edit rng, edit replicas, device) }
   }

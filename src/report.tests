@@ -1,7 +1,5 @@
-import random
-import ./actions { Action }
-import ./helpers { add, any_action, any_drag, move, settings, three_devices }
-import ./simulation { Event }
+import ./helpers { add, move, settings, three_devices }
+import ./random_runs { Mix, run_at_random }
 
 fn perfect_network() -> Simulation { three_devices(settings(seed: 1, loss: 0, max_delay: 0s)) }
 
@@ -109,23 +107,10 @@ fn expect_gone_cards_explained(simulation: Simulation, detail: Detail) {
 test "no screen sends anyone to look for a card that's gone, or calls a live one deleted" (
   seed: Int,
 ) {
-  var simulation = three_devices(settings(seed, max_key_size: 3)), rng = random.new(seed)
-  for _ in 0..120 {
-    device = rng.below(3)
-    if rng.chance(0.1) {
-      simulation.trigger(device, Event.all[rng.below(Event.all.size)])
-    }
-
-    node = simulation.devices[device].node() else continue
-    action: Action = match rng.below(40) {
-      0 => :clear_lost_moves
-      1..=4 => :delete_card("card{rng.below(9)}")
-      5..=16 => any_drag(edit rng, node.replica)
-      else => any_action(edit rng, node.replica)
-    }
-
-    simulation.act(device, action) catch _ { continue }
-    simulation.wait(rng.below(500) * 1ms)
-    for detail in Detail.all { expect_gone_cards_explained(simulation, detail) }
-  }
+  var simulation = three_devices(settings(seed, max_key_size: 3))
+  mix = Mix { drags: 0.3, clearings: 0.025, extra_deletions: 0.1 }
+  run_at_random(edit simulation, seed, steps: 350, mix, (current, taken) => {
+    if taken is none { return }
+    for detail in Detail.all { expect_gone_cards_explained(current, detail) }
+  })
 }

@@ -1,7 +1,8 @@
 import ./boards { Board, MoveId }
 import ./conflicts { lost_move_ids, lost_moves }
-import ./helpers { add, any_action, any_drag, move, outline, settings, three_devices }
+import ./helpers { add, move, outline, settings, three_devices }
 import ./journals { Change }
+import ./random_runs { Mix, Taken, run_at_random }
 import ./replicas { Replica }
 
 fn Simulation.replica(self, device: Size) -> read Replica {
@@ -56,44 +57,34 @@ fn has_all_or_none(board: Board, change: Change) -> Bool {
     or not stamps.has(change.stamp)
 }
 
+fn Simulation.bring_all_back(edit self) {
+  for device in 0..@devices.size {
+    @trigger(device, :restart)
+    @trigger(device, :online)
+  }
+
+  @sync()
+}
+
 test "whatever is lost, delayed or crashes, every action reaches every device once, and whole" (
   seed: Int,
 ) {
-  drag_chance = each(0.0, 0.4)
-  var simulation = three_devices(settings(seed, max_key_size: 3)), rng = random.new(seed)
-  var made = List<Frozen<Change>>()
-  for _ in 0..150 {
-    device = rng.below(3)
-    match rng.below(10) {
-      0..=1 => simulation.trigger(device, Event.all[rng.below(Event.all.size)])
-      2..=3 => simulation.wait(rng.below(2000) * 1ms)
-      else => if simulation.devices[device].state is :running(_) {
-        at = simulation.replica(device).journal.size
-        action = if rng.chance(drag_chance) {
-          any_drag(edit rng, simulation.replica(device))
-        } else {
-          any_action(edit rng, simulation.replica(device))
-        }
-
-        simulation.act(device, action) catch _ { continue }
-        made.push(simulation.replica(device).journal[at])
-      }
+  var simulation = three_devices(settings(seed, max_key_size: 3)), made = List<Frozen<Change>>()
+  mix = Mix { drags: each(0.0, 0.4) }
+  run_at_random(edit simulation, seed, steps: 150, mix, (current, taken) => {
+    if taken is some(Taken { before, .. }) {
+      made.push(current.replica(before.device).journal[before.journal.size])
     }
 
-    for each_device in simulation.devices {
-      node = each_device.node() else continue
+    for device in current.devices {
+      node = device.node() else continue
       cards = node.replica.board.cards
       expect Set.of(cards.map((_, card) => card.key)).size == cards.size
       expect made.all(change => has_all_or_none(node.replica.board, change))
     }
-  }
+  })
 
-  for device in 0..3 {
-    simulation.trigger(device, :restart)
-    simulation.trigger(device, :online)
-  }
-
-  simulation.sync()
+  simulation.bring_all_back()
   for device in 0..3 {
     replica = simulation.replica(device)
     expect made.all(change => replica.journal.count(each => each == change) == 1)
@@ -102,45 +93,27 @@ test "whatever is lost, delayed or crashes, every action reaches every device on
   }
 }
 
-fn Simulation.listed(self, device: Size) -> Set<MoveId> {
-  Set.of(lost_move_ids(@replica(device).journal))
-}
+fn listed_on(replica: Replica) -> Set<MoveId> { Set.of(lost_move_ids(replica.journal)) }
 
 test "whatever is lost, delayed or crashes, what a device has cleared never comes back to it" (
   seed: Int,
 ) {
-  var simulation = three_devices(settings(seed, max_key_size: 3)), rng = random.new(seed)
+  var simulation = three_devices(settings(seed, max_key_size: 3))
   var cleared_by = List.filled(3, Set<MoveId>())
-  for _ in 0..200 {
-    device = rng.below(3)
-    is_running = simulation.devices[device].state is :running(_)
-    match rng.below(10) {
-      0..=1 => simulation.trigger(device, Event.all[rng.below(Event.all.size)])
-      2 if is_running => {
-        cleared_by[device].add_all(simulation.listed(device))
-        simulation.act(device, :clear_lost_moves)
-      }
-      3..=7 if is_running => {
-        action = any_action(edit rng, simulation.replica(device), card_names: 3)
-        simulation.act(device, action) catch _ { continue }
-      }
-      else => simulation.wait(rng.below(2000) * 1ms)
+  mix = Mix { card_names: 3, clearings: 1.0 / 6.0 }
+  run_at_random(edit simulation, seed, steps: 200, mix, (current, taken) => {
+    if taken is some(Taken { action: :clear_lost_moves, before }) {
+      cleared_by[before.device].add_all(listed_on(before))
     }
 
-    for clearer, cleared in cleared_by {
-      if simulation.devices[clearer].state is :running(_) {
-        expect not simulation.listed(clearer).has_any(cleared)
-      }
+    for device, cleared in cleared_by {
+      node = current.devices[device].node() else continue
+      expect not listed_on(node.replica).has_any(cleared)
     }
-  }
+  })
 
+  simulation.bring_all_back()
   for device in 0..3 {
-    simulation.trigger(device, :restart)
-    simulation.trigger(device, :online)
-  }
-
-  simulation.sync()
-  for device in 0..3 {
-    expect not cleared_by.any(cleared => simulation.listed(device).has_any(cleared))
+    expect not cleared_by.any(cleared => listed_on(simulation.replica(device)).has_any(cleared))
   }
 }
