@@ -1,11 +1,13 @@
 // Makes up a day of dragging cards on poor connections.
+//
+// A seed has to go on making the same day, so keep the random draws here, and their order.
 import cli
 import random
 import ./actions { Action, Drag, Drop }
 import ./boards { Board }
 import ./drops { Spot }
 import ./selections { Selection }
-import ./simulation { Settings, Simulation }
+import ./simulation { Event, Settings, Simulation }
 
 pub type Count = Int where 1 <= it <= Size.largest(), "must be a count of at least 1"
 
@@ -23,6 +25,20 @@ pub Workday is cli.Cli { drags as "--drags PERCENT" }
 const first_columns: List<Text> = ["todo", "doing", "review", "done"]
 
 const longest_list = 12
+
+// What happens to a running device in its step, in a hundred. Otherwise someone acts on it.
+const crash_percent = 2
+const go_offline_percent = 3    // if it's online
+const come_online_percent = 10  // if it's offline
+
+// A crashed device can only restart.
+const restart_chance = 0.5
+
+// What someone does. Each chance is taken if those above it didn't decide.
+const add_column_chance = 0.05  // while there are fewer columns than at first
+const delete_column_chance = 0.005
+const existing_card_chance = 0.98  // or else they add cards
+const delete_card_chance = 0.02    // or else they move the existing card
 
 type Team { rng: random.Rng, drags: Percent, cards_named: Size, columns_named: Size = 0 }
 
@@ -61,34 +77,38 @@ fn act(edit simulation: Simulation, device: Size, action: Action) {
 fn Team.step(edit self, edit simulation: Simulation) {
   device = @rng.below(simulation.devices.size)
   node = simulation.devices[device].node() else {
-    if @rng.chance(0.5) { simulation.trigger(device, :restart) }
+    if @rng.chance(restart_chance) { simulation.trigger(device, :restart) }
     return
   }
 
-  is_online = simulation.devices[device].is_online
-  match @rng.below(100) {
-    0..=1 => simulation.trigger(device, :crash)
-    2..=4 if is_online => simulation.trigger(device, :offline)
-    2..=11 if not is_online => simulation.trigger(device, :online)
-    else => {
-      action = @choose_action(node.replica.board)
-      act(edit simulation, device, action)
-    }
+  if @choose_event(simulation.devices[device].is_online) is some(event) {
+    simulation.trigger(device, event)
+  } else {
+    action = @choose_action(node.replica.board)
+    act(edit simulation, device, action)
   }
 }
 
+fn Team.choose_event(edit self, is_online: Bool) -> Event? {
+  roll = @rng.below(100)
+  if roll < crash_percent { return :crash }
+  if is_online and roll < crash_percent + go_offline_percent { return :offline }
+  if not is_online and roll < crash_percent + come_online_percent { return :online }
+  none
+}
+
 fn Team.choose_action(edit self, board: Board) -> Action {
-  if board.columns.size < first_columns.size and @rng.chance(0.05) {
+  if board.columns.size < first_columns.size and @rng.chance(add_column_chance) {
     @columns_named += 1
     return :add_column("column{@columns_named}")
   }
 
-  if @rng.chance(0.005) and @rng.choice(board.columns.keys()) is some(column) {
+  if @rng.chance(delete_column_chance) and @rng.choice(board.columns.keys()) is some(column) {
     return :delete_column(column)
   }
 
-  if @rng.chance(0.98) and @pick_card(board) is some(card) {
-    return if @rng.chance(0.02) {
+  if @rng.chance(existing_card_chance) and @pick_card(board) is some(card) {
+    return if @rng.chance(delete_card_chance) {
       :delete_card(card)
     } else if @wants_drag() {
       selection = @choose_selection(board, card)
@@ -108,20 +128,23 @@ fn Team.choose_action(edit self, board: Board) -> Action {
   :add_card(@choose_drop(board, name))
 }
 
+fn Team.flip_coin(edit self) -> Bool { @rng.chance(0.5) }
+
 fn Team.new_name(edit self) -> Text {
   @cards_named += 1
   "card{@cards_named}"
 }
 
-// Without drags this draws no number, which would change the day that a seed makes.
+// Keep the test of `@drags > 0`. It saves a day without drags from drawing a number here, so its
+// seed makes the same day as it did before there were drags.
 fn Team.wants_drag(edit self) -> Bool { @drags > 0 and @rng.below(100) < @drags }
 
 // Returns a selection that includes this card.
 fn Team.choose_selection(edit self, board: Board, card: Text) -> Selection {
   home = board.cards[card].move.column
-  if board.has_fallen(board.cards[card], home) and @rng.chance(0.5) { return :fallen(home) }
+  if board.has_fallen(board.cards[card], home) and @flip_coin() { return :fallen(home) }
   count = @rng.between(1, longest_list)
-  if @rng.chance(0.5) {
+  if @flip_coin() {
     column = board.cards_in(board.shown_in(board.cards[card]))
     start = column.find(card) else panic("a card is in its own column")
     range = column[start..].first_items(count)
@@ -136,21 +159,26 @@ fn Team.choose_selection(edit self, board: Board, card: Text) -> Selection {
   :cards(names)
 }
 
+// Cards can't go after one of themselves, so they go to the bottom instead.
 fn Team.choose_drag(edit self, board: Board, take selection: Selection) -> Drag {
-  names = selection.names(board)
-  drop = @choose_drop(board, names[0])
-  spot: Spot = if drop.spot is :after(above) and names.has(above) { :bottom } else { drop.spot }
-  Drag { selection, column: drop.column, spot }
+  (column, spot) = @choose_place(board)
+  is_after_itself = spot is :after(above) and selection.names(board).has(above)
+  Drag { selection, column, spot: if is_after_itself { :bottom } else { spot } }
 }
 
 fn Team.choose_drop(edit self, board: Board, card: Str) -> Drop {
-  if @rng.chance(0.5) and @pick_card(board) is some(above) {
-    return Drop { card, column: board.shown_in(board.cards[above]), spot: :after(above) }
+  (column, spot) = @choose_place(board)
+  Drop { card, column, spot }
+}
+
+// Returns a column, and a spot in it.
+fn Team.choose_place(edit self, board: Board) -> (Text, Spot) {
+  if @flip_coin() and @pick_card(board) is some(above) {
+    return (board.shown_in(board.cards[above]), :after(above))
   }
 
   column = @rng.choice(board.columns.keys()) else boards.fallback
-  spot: Spot = if @rng.chance(0.5) { :top } else { :bottom }
-  Drop { card, column, spot }
+  (column, if @flip_coin() { :top } else { :bottom })
 }
 
 // Tries names until one is on this screen.
