@@ -2,7 +2,7 @@
 # While nothing changes, a wait in $PROGRAM takes about as long on a large board as on a small one.
 set -eu -o pipefail
 
-status=0 office=online ann=online
+status=0
 
 cards() { seq "$1" | sed 's/^/c/' | paste -sd ' ' -; }
 
@@ -15,17 +15,18 @@ cpu_ms() {
   awk '{ gsub(/[.,]/, ""); print $1 + $2 }' times
 }
 
-# The command $1 prints a script for a board of a given size, and $2 is the wait to add to it.
+# Usage: expect_size_not_to_matter WAIT OPTIONS BOARD [ARGUMENT...]
+# `BOARD SIZE ARGUMENT...` prints a script that sets up a board, and WAIT has the lines to add to it.
 expect_size_not_to_matter() {
-  local start=$1 wait=$2 small setup large
-  shift 2
-  small=$({ $start 1; echo "$wait"; } | cpu_ms "$@")
-  setup=$($start 10000 | cpu_ms "$@")
-  large=$({ $start 10000; echo "$wait"; } | cpu_ms "$@")
+  local wait=$1 options=$2 board=$3 small setup large
+  shift 3
+  small=$({ $board 1 "$@"; echo "$wait"; } | cpu_ms $options)
+  setup=$($board 10000 "$@" | cpu_ms $options)
+  large=$({ $board 10000 "$@"; echo "$wait"; } | cpu_ms $options)
 
   # A look at every card each second makes a wait some 25 times as long. The margin is for noise.
   if ((large > 2 * setup + 4 * small + 200)); then
-    echo "$start (office: $office, ann: $ann) $*:"
+    echo "$board $* $options:"
     echo "  $small ms for one card, and $large ms for 10,000, or $setup ms with no wait"
     status=1
   fi
@@ -35,37 +36,42 @@ synced_board() {
   printf 'devices office ann bob\noffice: add cards %s to unsorted\nsync\n' "$(cards "$1")"
 }
 
-expect_size_not_to_matter synced_board 'wait 30d'
+expect_size_not_to_matter 'wait 30d' '' synced_board
+
+# Each of these prints what the device $1 does just before the wait. The card that it adds has a key
+# that's overgrown at --max-key 1, and the others may not hear of it.
+stays_online() { echo "$1: online"; }
+adds_card() { echo "$1: add card by-$1 to unsorted"; }
+adds_offline() { echo "$1: offline"; adds_card "$1"; }
+adds_and_crashes() { adds_card "$1"; echo "$1: crash"; }
+adds_and_restarts() { adds_card "$1"; echo "$1: restart"; }
 
 # All that a device keeps is large here: its journal and shortenings, its columns, its live, fallen
-# and deleted cards, and its lost moves. Then come $office and $ann, each a list of what that device
-# does. An `add` gives it a key that's overgrown at --max-key 1, and that the others may not hear of.
+# and deleted cards, and its lost moves. Then the office and Ann each do one of the things above.
 worn_board() {
+  local size=$1 office_does=$2 ann_does=$3
   echo 'devices office ann bob'
-  seq $(($1 / 20)) | sed 's/.*/office: shorten/'
-  seq $(($1 / 200 + 1)) | sed 's/.*/office: add column col&/'
-  echo "office: add cards $(cards "$1") to col1"
-  echo "office: add cards $(cards "$1" | tr c d) to col1"
-  printf 'sync\nbob: offline\nbob: drag range c1 c%s to unsorted\n' "$1"
-  echo "office: drag range c1 c$1 to col1"
-  seq "$1" | sed 's/.*/office: delete card d&/'
+  seq $((size / 20)) | sed 's/.*/office: shorten/'
+  seq $((size / 200 + 1)) | sed 's/.*/office: add column col&/'
+  echo "office: add cards $(cards "$size") to col1"
+  echo "office: add cards $(cards "$size" | tr c d) to col1"
+  printf 'sync\nbob: offline\nbob: drag range c1 c%s to unsorted\n' "$size"
+  echo "office: drag range c1 c$size to col1"
+  seq "$size" | sed 's/.*/office: delete card d&/'
   printf 'office: delete column col1\nbob: online\nsync\n'
-  for device in office ann; do
-    for step in ${!device}; do
-      echo "$device: ${step/add/add card by-$device to unsorted}"
-    done
-  done
+  $office_does office
+  $ann_does ann
 }
 
-for office in online 'offline add' 'add crash' 'add restart'; do
-  for ann in online 'offline add' 'add crash'; do
-    expect_size_not_to_matter worn_board 'wait 5d' --max-key 1
+for office in stays_online adds_offline adds_and_crashes adds_and_restarts; do
+  for ann in stays_online adds_offline adds_and_crashes; do
+    expect_size_not_to_matter 'wait 5d' '--max-key 1' worn_board "$office" "$ann"
   done
 done
 
 # The same goes for many short waits, with keys that are left long, on a poor network.
-office=add ann='offline add'
-expect_size_not_to_matter worn_board "$(seq 200000 | sed 's/.*/wait 2s/')" \
-  --max-key 1000 --loss 90 --max-delay 10s
+short_waits=$(seq 200000 | sed 's/.*/wait 2s/')
+expect_size_not_to_matter "$short_waits" '--max-key 1000 --loss 90 --max-delay 10s' \
+  worn_board adds_card adds_offline
 
 exit $status

@@ -1,5 +1,5 @@
 #!/bin/sh
-# Runs the built program, $PROGRAM, in an empty folder.
+# Runs many offline drops that miss shortenings through $PROGRAM, in an empty folder.
 set -eu
 
 # Ann drops 3,000 cards into one gap while she's offline, and the office shortens keys 20 times
