@@ -1,49 +1,92 @@
 # Cards dragged on two screens
 
-Replicas of a task board merge card moves by fractional position keys. One designated node shortens
-overgrown keys, without scrambling the moves of devices that were offline. The command runs several
-devices on a simulated network with losses, delays and crashes, and prints each board, its key
-lengths and the moves that lost to competing ones.
+This program shows how a team can share a task board on poor connections. Each device has its own copy
+of the board, which people can change even while they're offline. The command runs several devices on a
+simulated network with losses, delays and crashes, and prints the board that each one ends up with.
 
-    stet build                                # writes tmp/main
-    tmp/main run examples/train.txt           # follows a script, or standard input for -
-    tmp/main random --seed 7 --max-key 5      # makes up a day of moves, outages and crashes
-    tmp/main random --devices 5 --cards 100 --steps 2000 --loss 50 --max-delay 3s
-    tmp/main random --drags 30 --brief        # 30% of moves and additions take several cards
+- A **drop** adds or moves one card, and a **drag** does that to several, which land side by side.
+  Either way, each card makes a **move**.
+- A card's **key** is a short text that sets its place, since a column is sorted by its cards' keys. A
+  dropped card gets a key between its neighbors', so keys grow as the gaps fill up.
+- A **shortening** gives every card a fresh, short key, and keeps their order. A move that was made
+  under the old keys is translated, so it still lands where it was dropped.
+- The **designated node** is the one device that shortens keys. It's the first in a script's list.
+- A **lost move** is one that didn't stand, because someone who hadn't seen it moved the same card later
+  or deleted it. The program lists those, so that nobody's work vanishes unnoticed.
+- The **fallback column**, `unsorted`, is always there, and shows the cards of deleted columns.
 
-The first of those runs ends with this. Devices that show exactly the same are listed together.
+## Running it
+Build the program, and give it a script of what people do:
 
-    office, ann, bob
-      COLUMN    CARD    KEY   LENGTH
-      todo      test    f          1
-                design  k          1
-                docs    k.r1       4
-                ship    u          1
-      done
-      unsorted  build   k.n1       4  from deleted column review
-      Keys: longest 4, mean 2.2, shortened 1 time
-      Lost moves:
-        test: ann's move to done at 4.002s lost to bob's move to todo at 4.003s
+```sh
+stet build
+tmp/main run - <<'END'
+devices office ann bob
+office: add column todo
+office: add column done
+office: add card design to todo
+office: add card build to todo
+sync
 
-If a move lost to another move, and the screen has heard that its card was deleted, the line ends with
-the card's first deletion, as in `(card deleted by ann at 5s)`, even one from before both moves.
+ann: offline
+ann: add card docs to todo after design
+ann: move build to done
+bob: move build to todo at top
+sync
+office: shorten
+ann: online
+sync
+END
+```
+
+The script prints this report:
+
+```
+== At 7s: 36 packets sent, 4 lost, 0 crashes ==
+
+office, ann, bob
+  COLUMN    CARD    KEY   LENGTH
+  todo      build   i          1
+            design  q          1
+            docs    q.r1       4
+  done
+  unsorted
+  Keys: longest 4, mean 2.0, shortened 1 time
+  Lost moves:
+    build: ann's move to done at 4.001s lost to bob's move to todo at 4.002s
+```
+
+The three devices are listed together because they show exactly the same. Ann's `docs` is still after
+`design`, though the office shortened keys while she was offline. Her move of `build` lost to Bob's,
+which was later. If a screen has also heard that the card was deleted, such a line ends with its first
+deletion, as in `(card deleted by ann at 5s)`, even one from before both moves.
+
+You can also run a script from a file, or have the program make up a day of moves, outages and crashes:
+
+```sh
+tmp/main run examples/train.txt
+tmp/main random --seed 7 --max-key 5
+tmp/main random --devices 5 --cards 100 --steps 2000 --loss 50 --max-delay 3s
+tmp/main random --drags 30 --brief    # 30% of moves and additions are drags
+```
 
 With `--brief`, either command shows just the order. The heading is `== Boards ==`, and each column
-gets one line, such as `todo: test design docs ship`, in place of the table and its key lengths.
+gets one line, such as `todo: build design docs`, in place of the table and its key lengths.
 
 The same `--seed` gives the same run, and `--help` lists the options. The exit code is 1 for a
 mistake in a script, and 2 for a wrong option or a script that can't be read. It's 101 if the output
 can't be written, and 102 if memory runs out.
 
 ## Scripts
-Names are single words. A word that starts with `#` begins a comment. Lines end in LF, CR LF or CR.
+A script has one step on each line. Names are single words. A word that starts with `#` begins a
+comment. Lines end in LF, CR LF or CR.
 
 | Line | What it does |
 |-|-|
 | `devices office ann bob` | Comes first. The first device is the designated node. |
-| `ann: add column todo`, `ann: delete column todo` | The fallback column, `unsorted`, is always there. |
+| `ann: add column todo`, `ann: delete column todo` | The fallback column can't be deleted. |
 | `ann: add card docs to todo`, `ann: move docs to done` | May end in `at top`, `at bottom` (the default) or `after CARD`. |
-| `ann: add cards a b c to todo` | Adds new cards, in the order given. A list ends at the first `to`. This and the next three are *drags*, and may end as a move does. |
+| `ann: add cards a b c to todo` | Adds new cards, in the order given. A list ends at the first `to`. This and the next three are drags, and may end as a move does. |
 | `ann: drag cards a b c to done` | Moves cards from any columns, in the order given. |
 | `ann: drag range a c to done` | Moves `a`, `c` and all between them on her screen. `drag range a a` moves one card. |
 | `ann: drag fallen review to done` | Moves all that her screen shows as from deleted column `review`. |
@@ -57,22 +100,25 @@ Names are single words. A word that starts with `#` begins a comment. Lines end 
 | `show` | Prints the boards, as the end of the script also does. |
 
 ## How it works
-- **Keys** (src/sort_keys.stet, src/drops.stet). A dropped card gets a key between its neighbors',
-  which ends in its device's number. So two devices that use one gap still leave room between them.
+- **Changes** (src/journals.stet). A *change* is the record of one action, and a device's *journal* has
+  all the changes that it has applied.
+- **Keys** (src/sort_keys.stet, src/drops.stet). A dropped card's key ends in its device's number. So
+  two devices that use one gap still leave room between them.
 - **Shortening** (src/translation.stet). The designated node lists the keys that it sees, each with a
   fresh one. A key that isn't listed goes right after the listed one before it. Above, Ann put `docs`
-  after `design` while she was offline, with the key `r1`. `design` became `k`, so `r1` became `k.r1`.
+  after `design` while she was offline, with the key `r1`. `design` became `q`, so `r1` became `q.r1`.
 - **Drags** (src/drag_keys.stet, src/selections.stet). A drag is one change, with a move for each card.
-  Their keys start with a label that no other change has, as in `n1f:g1`, `n1f:m1` and `n1f:s1`. Only a
+  Their keys start with a *label* that no other change has, as in `n1f:g1`, `n1f:m1` and `n1f:s1`. Only a
   key with that label sorts between them, and it takes a screen that shows the drag to make one.
 - **Merging** (src/boards.stet, src/replicas.stet). A move says how many shortenings its device had
   seen, and goes through all later ones. A change is applied only after all that its device had seen.
-  src/agreement.stet says what board a journal has to make, and proves that devices agree.
+  src/outcomes.stet says what each action has to do, src/agreement.stet proves that devices agree, and
+  src/loss_guarantees.stet proves that no move vanishes.
 - **Clearing** (src/conflicts.stet). A clearing is a change that names the lost moves on its screen. A
   loss that its device hadn't heard of is still listed, and so is a move that loses later. So for a
   clean slate, sync every device first. A cleared move stays cleared even if it gets another winner,
   clearings that are made at once add up, and a teammate may clear your loss before you hear of it.
-- **Gossip** (src/nodes.stet). A node saves its change and announces it once. Each second, it asks
+- **Gossip** (src/nodes.stet). A device saves its change and announces it once. Each second, it asks
   one peer for whatever it lacks.
 
 ## What large runs cost
@@ -100,90 +146,48 @@ second. While nothing changes, the board's size doesn't matter, even if devices 
 crashed. With 3 devices, `wait 30d` takes 0.6 s and `wait 365d` about 6 s, for one card or 10,000. With
 30 devices, `wait 30d` takes 8 s.
 
-## What's proved
-The proofs are about one device, or two that have heard of the changes named below. They stop short of
-the network, the simulation, reading scripts and the printed report. They don't rule out a panic or a
-loop that never ends.
+## What's proved and what's only tested
+The proofs are about one device, or two that have heard of the same changes, or one that has heard all
+that another has. They don't cover the network, the simulation, reading scripts or printing the report,
+and they don't rule out a panic or an endless loop. Generated tests compare every screen with a plain
+model that has no keys, under right and wrong clocks, and others add losses, delays and crashes.
 
-The numbers are those of the rules in NOTES.md. A *change* is the record of one action, and a device's
-*journal* has all the changes that it has applied.
+The numbers are those of the rules in NOTES.md. Each rule is proved as it's worded here, apart from
+what's called tested or checked.
 
-- **Each card once (1, 4).** A board shows each of its live cards exactly once, in key order. A card
-  whose column was deleted is in the fallback column. A card leaves the board only by being deleted,
-  and then never comes back.
-- **Shortening (2)** keeps the order of any two keys, even ones that the designated node never saw. It
-  adds or removes no card, and moves none to another column. The designated node can always do it, and
-  no other can. At each of its looks, it shortens keys just when one is overgrown, though it skips the
-  search if nothing has changed. Which keys count as overgrown, that it looks each second, and that it
-  leaves none overgrown, is only tested.
-- **Drops (7).** A card that's on the screen, or has a new name, can be dropped at any spot on it. It
-  lands there, whatever the clocks say, and no other card moves.
-- **Drags (7).** A drag is refused in just the cases that NOTES.md lists, and then changes nothing.
-  Otherwise it takes just the cards that were asked for. They land at the spot, side by side and in
-  order, whatever the clocks say, and no other card moves. That no card of another column has a key
-  among theirs is checked on every drag.
-- **Room between cards (7).** A dropped card never gets a key that its screen already has. Two cards
-  that different devices dropped never have the same key, whichever shortenings each had seen. That two
-  from one device never do on another's screen is only tested. A drop or a drag needs both of those to
-  land *right* after a card, since nothing fits between equal keys.
-- **Late moves (3).** A move is translated by every shortening that its device hadn't seen. Two cards
-  on my screen are in the same order on any device that has all of my screen's changes, unless one of
-  the two has been moved again or deleted.
-- **Together (8).** A drag's cards stay in order, as under Late moves. That only someone who had seen
-  the drag can come between them is only tested, but these steps towards it are proved:
-  - Their keys start with a label that no other change has, and only a key with that label sorts
-    between them.
-  - Another drop or drag only gets that label from a card on its own screen.
-  - A shortening that hasn't seen the label gives those keys a new one, which is still theirs alone.
-- **All or none (9).** A device that shows one card where a drag put it has each of the others there
-  too, unless that one has a later move or was deleted.
-- **Other actions.** Any card or column on the screen can be deleted, except the fallback, and a column
-  with a new name can be added.
-- **Agreement (5).** Two devices that have applied the same changes show the same board and list the
-  same lost moves, in whatever order the changes came. No change is applied twice.
-- **Which move wins.** Each change is stamped with its device and that device's time, or the time of a
-  move that it replaces if that's later. A card that nobody deleted is where its move with the greatest
-  stamp put it. That this means the latest by the clocks, and how ties are settled, is only tested.
-- **No move vanishes (6).** Each move that a device has applied is on its board, was replaced by
-  someone whose screen showed it, was cleared, or else is in its list of lost moves. That list has no
-  other move, and none twice. Each is listed against its card's next move, or its first deletion if
-  there's none. A drag counts as a move for each card, and those that lost are listed in its order.
-- **Deleted cards (12).** Each move in that list comes with its card's first deletion in the journal, if
-  there is one. So it has a deletion just when its card isn't on the board. That the printed line names
-  that deletion, and that the first by the stamps is the first by the clocks, is only tested.
-- **Clearing (6, 10, 11).** A running device can always clear. That takes just the moves that its own
-  screen lists, and leaves its list empty. Neither making a clearing nor receiving one changes the
-  board. While a device has a clearing, it lists none of those moves, whatever else it hears. Its own
-  clearings survive a crash, but one that it has just heard of may be lost until it hears again.
-- **Crashes (6, 11).** When a device takes an action, it saves its whole journal before it has anything
-  to send. What's saved stays saved, and a restart gets that journal back.
-- **Exchanging changes.** Each device counts the changes that it has from every device. It applies a
-  new one exactly when, by those counts, it has all that the change's maker had. Given a peer's counts,
-  it finds just the changes that go beyond them. That devices do catch up is only tested.
-- **Key lengths.** When a key is chosen, it's only long if one in its own column is. It can grow
-  afterwards, with each shortening that hadn't seen it. When chosen, it's longer than the column's
-  longest by at most:
-  - for a drop, a letter and the device's number, and as much again each time the board's cards double
-  - for a drag, two characters, the change's number, the card's position and the device's number twice
+1. **Each card once.** A board shows each live card exactly once, in key order. A card only leaves by
+   being deleted, and then never comes back.
+2. **Shortening** changes no card's column or order, and only the designated node can do it. Each time
+   that it looks, it shortens keys if one is overgrown, and not otherwise. Which keys count as overgrown,
+   that it looks each second and that it leaves none are only tested.
+3. **Late moves.** Two cards on my screen are in the same order on any device that has all of my
+   screen's changes, unless one of them has been moved again or deleted.
+4. **Deleted columns.** A card whose column was deleted is shown in the fallback column.
+5. **Agreement.** Devices with the same changes show the same board and lost moves, in whatever order
+   those came. That a device passes on what it's given, and that devices do catch up, is only tested.
+6. **No move vanishes.** Each move that a device has is on its board, was replaced by someone who saw
+   it, was cleared, or else is listed once as lost, with what beat it. A device saves each action before
+   it sends it. That it restarts from its own disk, and that a winner hadn't seen the move that it beat,
+   is only tested.
+7. **Drops and drags** are refused just when the screen doesn't allow them. Otherwise their cards land
+   at the spot, in order, and no other card moves. To land *right* after a card, they also need all keys
+   to differ, which for two cards from one device on another's screen is only tested.
+8. **A drag stays together.** Its cards keep their order, as in rule 3. That only someone who had seen
+   it can come between them is only tested. That no card has its label yet is checked on every drag.
+9. **All of a drag or none.** A device that shows one card where a drag put it has each of the others
+   there too, unless that one has a later move or was deleted.
+10. **Clearing** takes just the lost moves on its own screen, and changes no board.
+11. **Cleared for good.** A device that has a clearing lists none of its moves, and it saves its own
+    clearings. That this holds through a whole run with crashes is only tested.
+12. **Deleted cards.** A lost move comes with its card's first deletion just when the card is gone.
+    That the printed line names it, and that it's the first by the clocks, is only tested.
 
-## What's only tested
-Generated runs compare every screen with a plain model that has no keys. They have clocks that are
-right, stopped, jumping or skewed, device numbers of up to three digits, and fresh keys of one or two
-letters, with drags, with clearings and without. Other runs add losses, delays and crashes. They and
-the examples check:
-- that devices catch up, and that equal counts of changes mean the same changes, even after crashes
-- that a device passes on the actions and changes that it's given, and restarts from its own disk
-- that the greater stamp is the later move by the clocks, and how ties are settled
-- that what a move lost to was made without seeing it
-- that two cards that one device dropped never have the same key on another's screen
-- that only someone who had seen a drag comes between its cards, on any screen of a whole run
-- that over a whole run with crashes, no move comes back to the device that cleared it
-- that a crashed device can't act, and that a clearing takes 1 ms
-- that `--drags` makes its share of drags, and which fault a refusal names
-- that no overgrown key is left, and that columns are shown from the oldest to the newest
-- that a quiet wait takes about as long with 10,000 cards as with one, by timing the built program
-- reading scripts, and printing the report
+These are proved too:
+- All devices rank a card's moves in one order, and unless the card is deleted, the highest stands.
+  That it's the latest by the clocks, and how ties are settled, is only tested.
+- A new key is only long if one in its own column is. It can grow later, with each shortening that
+  hadn't seen it.
 
-Checked at run time: that every key is well formed, that a move never comes before the shortening
-that it names, that a saved journal replays, and on every drag, that no card on the screen already has
-its label.
+The order of columns, which fault a refusal names, made-up days and the cost of a quiet wait are only
+tested. The program checks as it runs that every key is well formed, that no move comes before the
+shortening that it was made under, and that a saved journal replays.

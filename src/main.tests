@@ -1,8 +1,17 @@
 // The command's options, messages and exit codes. The tests in end_to_end/ run it for each feature.
 import server/scenarios { CommandResult }
-import ./end_to_end/tool { run_tool }
+import ./end_to_end/tool { output_of, run_tool }
 
 with scenarios
+
+const readme: [u8] = embed "../README.md"
+
+test "README.md's script prints just what's shown below it" {
+  text = readme.utf8_lossy()
+  (_, some(below)) = text.cut_text("tmp/main run - <<'END'\n") else panic("it has a script")
+  (script, some(rest)) = below.cut_text("END\n") else panic("the script ends")
+  expect rest.contains("```\n{output_of(script, "")}```\n")
+}
 
 test "a show step prints the screens while they differ, and they agree at the end" {
   ran = run_tool("run train.txt")
