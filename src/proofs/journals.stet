@@ -40,6 +40,8 @@ pub proof fn shortenings_form_one_chain(
 
   (start, whole) = (made_by(mine, designated), made_by(theirs, designated))
   only_designated_shortens(mine)
+
+  // In both journals, the designated node's changes have all the shortenings.
   only_designated_shortens(theirs)
   prove every change in start { whole.has(change) }
 
